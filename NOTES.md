@@ -1,0 +1,24 @@
+# Notes
+
+## Open questions
+- **May a spare go to another site?** SPEC.md sorts the pool by site, but says that a spare has to
+  match only in capacity and interface. So it may. A free spare at the drive's own site comes first.
+- **Should a near prediction take the spare of a far one?** SPEC.md lets only an actual failure take
+  a spare, so it doesn't. A drive that's due in 2 days can be uncovered while one that's due in 80
+  keeps the spare that it got earlier.
+- **When is a failure predicted?** SPEC.md gives no formula. Here, it's when a count is rising fast
+  enough to reach its limit within 90 days. The limits, 100 errors and 200 reallocated sectors, are
+  guesses that no real drive data backs. A count that's high but no longer rising predicts nothing.
+- **What happens once a failed drive is swapped?** SPEC.md doesn't say. The list of spares is taken
+  to be what's on the shelf now, and a drive needs a spare until its log says that it was removed.
+
+## Rules that must always hold
+1. No spare is promised to two drives.
+2. A drive's spare has the same capacity and interface as the drive.
+3. When a prediction is withdrawn, its spare is released in the same step.
+4. A failed drive takes a predicted drive's spare only if no free spare fits. It takes the one with
+   the furthest horizon, and that prediction is then listed as uncovered.
+5. The free and the reserved spares add up to the spares on hand.
+6. No drive goes without while a spare that fits is free, and no failed drive goes without while a
+   prediction holds one that fits.
+7. The same files give the same report, whichever site's log is read fastest.
