@@ -1,0 +1,31 @@
+// The terms that the scanners, the pool and the report share.
+import time
+
+pub const max_horizon_days = 90
+
+pub type Gigabytes = Int where it >= 1
+pub type Horizon = Int where 0 <= it <= max_horizon_days
+
+// A spare fits a drive if their kinds are equal.
+pub data Kind { capacity_gb: Gigabytes, interface: Text }
+
+pub data Drive { site: Text, name: Text, kind: Kind }
+pub data Spare { site: Text, serial: Text, kind: Kind }
+
+// Why a drive needs a spare. A horizon counts days from the date of the reading that gave it.
+pub type Need = failed(on: time.Date) | predicted(on: time.Date, horizon: Horizon)
+
+// Returns the day on which the drive failed or is expected to. Horizons are compared by this, since
+// 30 days from last month's reading may be sooner than 10 days from today's.
+pub fn Need.due_day(self) -> Int {
+  match self {
+    :failed(on) => on.day_number()
+    :predicted(on, horizon) => on.day_number() + horizon
+  }
+}
+
+// Failures come before predictions, and then the earlier day comes first.
+pub fn Need.is_more_urgent_than(self, other: Need) -> Bool {
+  if (self is :failed(_)) != (other is :failed(_)) { return self is :failed(_) }
+  @due_day() < other.due_day()
+}

@@ -1,0 +1,144 @@
+// The spare pool, and the rules for which drive gets which spare.
+import ./drives { Drive, Kind, Need, Spare }
+
+// A spare is known by its index in `spares`, which never changes. A drive that's in `needs` but not
+// in `reserved` is uncovered.
+pub type Pool {
+  pub readonly spares: List<Spare>,
+  pub readonly free: Set<Int>,
+  pub readonly reserved: Map<Drive, Int>,
+  pub readonly needs: Map<Drive, Need>,
+}
+  // Free and reserved spares add up to those on hand, and no spare is both.
+  claim @free.size + @reserved.size == @spares.size
+  claim every spare in @free { 0 <= spare < @spares.size }
+  claim every _, spare in @reserved { 0 <= spare < @spares.size and not @free.has(spare) }
+  // No spare is promised to two drives.
+  claim every drive, spare in @reserved {
+    every other, other_spare in @reserved { other == drive or other_spare != spare }
+  }
+  // A spare is only held for a drive that needs one, and that it fits.
+  claim every drive, spare in @reserved { @needs.has(drive) and @spares[spare].kind == drive.kind }
+  // No drive goes without while a spare that fits is free.
+  claim every drive, _ in @needs {
+    @reserved.has(drive) or every spare in @free { @spares[spare].kind != drive.kind }
+  }
+
+// Returns a pool in which every spare is free, sorted by site, capacity and interface.
+pub fn Pool.new(take spares: List<Spare>) -> Pool {
+  claim is_permutation(result.spares, old spares)
+  claim result.needs.is_empty() and result.reserved.is_empty()
+
+  spares.sort_by(
+    spare => (spare.site[..], spare.kind.capacity_gb, spare.kind.interface[..], spare.serial[..])
+  )
+  var free = Set<Int>()
+  for spare in 0..spares.size { free.add(spare) }
+  Pool { spares, free, reserved: Map(), needs: Map() }
+}
+
+pub fn Pool.spare_for(self, drive: Drive) -> read Spare? { @spares[try @reserved.get(drive)] }
+
+// Records what a drive needs now, and reserves a spare for it unless it has one.
+pub fn Pool.request(edit self, drive: Drive, need: Need) {
+  claim @needs.get(drive) == need
+  claim every other: Drive {
+    other == drive or @needs.get(other) == (old @needs).get(other)
+  }
+
+  claim every other: Drive {
+    other == drive or @reserved.get(other) == (old @reserved).get(other)
+  }
+
+  // A drive that's known already has a spare, or else no free one fits it.
+  if @needs.has(drive) {
+    @needs[drive] = need
+    return
+  }
+
+  if @best_free_spare(drive) is some(spare) {
+    @free.swap_remove(spare)
+    @reserved[drive] = spare
+  }
+
+  @needs[drive] = need
+}
+
+// Forgets a drive's need. Its spare goes to the most urgent uncovered drive that it fits, or else
+// is free again.
+pub fn Pool.withdraw(edit self, drive: Drive) {
+  claim not @needs.has(drive) and not @reserved.has(drive)
+  claim if (old @reserved).get(drive) is some(spare) {
+    @free.has(spare) or any _, held in @reserved { held == spare }
+  }
+
+  // No other drive's need or spare is touched.
+  claim every other: Drive {
+    other == drive or @needs.get(other) == (old @needs).get(other)
+  }
+
+  claim every other, spare in old @reserved { other == drive or @reserved.get(other) == spare }
+
+  spare = @reserved.get(drive) else {
+    @needs.swap_remove(drive)
+    return
+  }
+
+  next_in_line = @most_urgent_uncovered(drive.kind)
+  @needs.swap_remove(drive)
+  @reserved.swap_remove(drive)
+  if next_in_line is some(next) { @reserved[next] = spare } else { @free.add(spare) }
+}
+
+// Returns the first free spare that fits at the drive's own site, or else at any site.
+fn Pool.best_free_spare(self, drive: Drive) -> Int? {
+  claim if result is some(spare) { @free.has(spare) and @spares[spare].kind == drive.kind }
+  claim if result is none {
+    every spare in @free { @spares[spare].kind != drive.kind }
+  }
+
+  @free
+    .filter_map(spare => if @spares[spare].kind == drive.kind { some(spare) } else { none })
+    .min_by(spare => (@spares[spare].site != drive.site, spare))
+}
+
+fn Pool.most_urgent_uncovered(self, kind: Kind) -> Drive? {
+  claim if result is some(chosen) {
+    chosen.kind == kind and @needs.has(chosen) and not @reserved.has(chosen)
+  }
+
+  claim every drive, need in @needs {
+    if drive.kind == kind and not @reserved.has(drive) {
+      result is some(chosen) and not need.is_more_urgent_than(@needs[chosen])
+    }
+  }
+
+  var best: (Drive, Need)? = none
+  for drive, need in @needs {
+    invariant if best is some((rival, rival_need)) {
+      rival.kind == kind and @needs.get(rival) == rival_need and not @reserved.has(rival)
+    }
+
+    invariant every seen, seen_need in @needs {
+      if not _rest.has(seen) and seen.kind == kind and not @reserved.has(seen) {
+        best is some((_, rival_need)) and not seen_need.is_more_urgent_than(rival_need)
+      }
+    }
+
+    if drive.kind != kind { continue }
+    if best is some((rival, rival_need)) and goes_before(rival, rival_need, drive, need) {
+      continue
+    }
+
+    if not @reserved.has(drive) { best = (drive, need) }
+  }
+
+  (try best).0
+}
+
+// Orders drives by urgency. Names settle a tie, so that the order of a Map never does.
+pub fn goes_before(drive: Drive, need: Need, other: Drive, other_need: Need) -> Bool {
+  if need.is_more_urgent_than(other_need) { return true }
+  if other_need.is_more_urgent_than(need) { return false }
+  (drive.site[..], drive.name[..]) < (other.site[..], other.name[..])
+}

@@ -1,0 +1,17 @@
+// Short ways to write drives, spares and needs in tests.
+import time
+import ./drives { Drive, Horizon, Kind, Need, Spare }
+
+pub const sata = Kind { capacity_gb: 4000, interface: "sata" }
+pub const sas = Kind { capacity_gb: 4000, interface: "sas" }
+pub const big_sata = Kind { capacity_gb: 8000, interface: "sata" }
+
+// Day 1 is 2027-01-01.
+pub fn day(number: Int) -> time.Date {
+  time.Date { year: 2026, month: 12, day: 31 }.plus_days(number) else panic("no such day")
+}
+
+pub fn drive_at(site: Str, name: Str, kind: Kind = sata) -> Drive { Drive { site, name, kind } }
+pub fn spare_at(site: Str, serial: Str, kind: Kind = sata) -> Spare { Spare { site, serial, kind } }
+pub fn due_in(horizon: Horizon, on: Int = 1) -> Need { :predicted(day(on), horizon) }
+pub fn failed_on(number: Int) -> Need { :failed(day(number)) }
