@@ -23,6 +23,12 @@ pub type Pool {
   claim every drive, _ in @needs {
     @reserved.has(drive) or every spare in @free { @spares[spare].kind != drive.kind }
   }
+  // No failed drive goes without while a prediction holds a spare that fits.
+  claim every drive, need in @needs {
+    if need is :failed(_) and not @reserved.has(drive) {
+      every holder, _ in @reserved { holder.kind != drive.kind or @needs[holder] is :failed(_) }
+    }
+  }
 
 // Returns a pool in which every spare is free, sorted by site, capacity and interface.
 pub fn Pool.new(take spares: List<Spare>) -> Pool {
@@ -39,26 +45,47 @@ pub fn Pool.new(take spares: List<Spare>) -> Pool {
 
 pub fn Pool.spare_for(self, drive: Drive) -> read Spare? { @spares[try @reserved.get(drive)] }
 
-// Records what a drive needs now, and reserves a spare for it unless it has one.
+fn Pool.has_failed(self, drive: Drive) -> Bool { @needs.get(drive) is some(:failed(_)) }
+
+// Records what a drive needs now, and reserves a spare for it unless it has one. A drive that has
+// failed stays failed until it's withdrawn.
 pub fn Pool.request(edit self, drive: Drive, need: Need) {
-  claim @needs.get(drive) == need
+  claim identical(@spares, old @spares)
+  claim @needs.get(drive) == if old @has_failed(drive) { (old @needs)[drive] } else { need }
   claim every other: Drive {
     other == drive or @needs.get(other) == (old @needs).get(other)
   }
 
-  claim every other: Drive {
-    other == drive or @reserved.get(other) == (old @reserved).get(other)
+  // A drive's spare only ever goes to an actual failure that had none, when no free spare fits.
+  // The drive that loses it is a prediction, which is left uncovered, and none is further off.
+  claim every loser, spare in old @reserved {
+    if @reserved.get(loser) != spare {
+      need is :failed(_)
+        and not (old @reserved).has(drive)
+        and @reserved.get(drive) == spare
+        and (every free in old @free { @spares[free].kind != drive.kind })
+        and @needs[loser] is :predicted(_, _)
+        and not @reserved.has(loser)
+        and every other, _ in old @reserved {
+          if other.kind == drive.kind and @needs[other] is :predicted(_, _) {
+            @needs[other].due_day() <= @needs[loser].due_day()
+          }
+        }
+    }
   }
 
-  // A drive that's known already has a spare, or else no free one fits it.
-  if @needs.has(drive) {
-    @needs[drive] = need
-    return
-  }
+  if @has_failed(drive) { return }
 
-  if @best_free_spare(drive) is some(spare) {
+  // A free spare can only fit a drive that's new, since any other would have had it by now.
+  if not @needs.has(drive) and @best_free_spare(drive) is some(spare) {
     @free.swap_remove(spare)
     @reserved[drive] = spare
+  } else if need is :failed(_) and not @reserved.has(drive) {
+    if @furthest_prediction(drive.kind) is some(loser) {
+      spare = @reserved[loser]
+      @reserved.swap_remove(loser)
+      @reserved[drive] = spare
+    }
   }
 
   @needs[drive] = need
@@ -67,6 +94,7 @@ pub fn Pool.request(edit self, drive: Drive, need: Need) {
 // Forgets a drive's need. Its spare goes to the most urgent uncovered drive that it fits, or else
 // is free again.
 pub fn Pool.withdraw(edit self, drive: Drive) {
+  claim identical(@spares, old @spares)
   claim not @needs.has(drive) and not @reserved.has(drive)
   claim if (old @reserved).get(drive) is some(spare) {
     @free.has(spare) or any _, held in @reserved { held == spare }
@@ -131,6 +159,46 @@ fn Pool.most_urgent_uncovered(self, kind: Kind) -> Drive? {
     }
 
     if not @reserved.has(drive) { best = (drive, need) }
+  }
+
+  (try best).0
+}
+
+// Returns the least urgent of the predicted drives that hold a spare of this kind.
+fn Pool.furthest_prediction(self, kind: Kind) -> Drive? {
+  claim if result is some(chosen) {
+    chosen.kind == kind and @reserved.has(chosen) and @needs[chosen] is :predicted(_, _)
+  }
+
+  claim every drive, _ in @reserved {
+    if drive.kind == kind and @needs[drive] is :predicted(_, _) {
+      result is some(chosen) and @needs[drive].due_day() <= @needs[chosen].due_day()
+    }
+  }
+
+  var best: (Drive, Need)? = none
+  for drive, _ in @reserved {
+    invariant if best is some((rival, rival_need)) {
+      rival.kind == kind
+        and @reserved.has(rival)
+        and @needs.get(rival) == rival_need
+        and rival_need is :predicted(_, _)
+    }
+
+    invariant every seen, _ in @reserved {
+      if not _rest.has(seen) and seen.kind == kind and @needs[seen] is :predicted(_, _) {
+        best is some((_, rival_need)) and @needs[seen].due_day() <= rival_need.due_day()
+      }
+    }
+
+    if drive.kind != kind { continue }
+    need = @needs[drive]
+    if need is :failed(_) { continue }
+    if best is some((rival, rival_need)) and goes_before(drive, need, rival, rival_need) {
+      continue
+    }
+
+    best = (drive, need)
   }
 
   (try best).0

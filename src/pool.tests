@@ -1,4 +1,4 @@
-import ./samples { big_sata, drive_at, due_in, sas, spare_at }
+import ./samples { big_sata, drive_at, due_in, failed_on, sas, spare_at }
 
 const a = drive_at("ams", "a")
 const b = drive_at("ams", "b")
@@ -59,4 +59,55 @@ test "a released spare goes to the uncovered drive that's due first" {
   pool.request(c, due_in(30, on: 1))
   pool.withdraw(a)
   expect pool.serial_for(c) == "1" and pool.serial_for(b) is none and pool.free.is_empty()
+}
+
+test "a failure takes a free spare, even another site's, before a prediction's" {
+  var pool = Pool.new([spare_at("ams", "1"), spare_at("fra", "2")])
+  pool.request(a, due_in(80))
+  pool.request(b, failed_on(2))
+  expect pool.serial_for(a) == "1" and pool.serial_for(b) == "2"
+}
+
+test "with none free, a failure takes the spare of the prediction that's furthest off" {
+  var pool = Pool.new([spare_at("ams", "1"), spare_at("ams", "2"), spare_at("ams", "3", sas)])
+  pool.request(drive_at("ams", "other kind", sas), due_in(90))
+  pool.request(a, due_in(30, on: 1))
+  pool.request(b, due_in(10, on: 25))
+  pool.request(c, failed_on(26))
+  expect pool.serial_for(a) == "1" and pool.serial_for(c) == "2"
+  expect pool.serial_for(b) is none and pool.needs.has(b)
+}
+
+test "of two predictions for the same day, the later name loses its spare" {
+  var pool = Pool.new([spare_at("ams", "1"), spare_at("ams", "2")])
+  pool.request(b, due_in(10, on: 1))
+  pool.request(a, due_in(9, on: 2))
+  pool.request(c, failed_on(3))
+  expect pool.serial_for(b) is none and pool.serial_for(c) == "1"
+}
+
+test "a predicted drive that fails keeps its spare, and no other failure can take it" {
+  var pool = Pool.new([spare_at("ams", "1")])
+  pool.request(a, due_in(80))
+  pool.request(a, failed_on(3))
+  pool.request(a, due_in(80, on: 4))
+  pool.request(b, failed_on(2))
+  expect pool.serial_for(a) == "1" and pool.serial_for(b) is none
+}
+
+test "an uncovered prediction that comes true takes a spare" {
+  var pool = Pool.new([spare_at("ams", "1")])
+  pool.request(a, due_in(5))
+  pool.request(b, due_in(80))
+  pool.request(b, failed_on(2))
+  expect pool.serial_for(a) is none and pool.serial_for(b) == "1"
+}
+
+test "a released spare goes to a failure before a prediction that's overdue" {
+  var pool = Pool.new([spare_at("ams", "1")])
+  pool.request(a, failed_on(1))
+  pool.request(b, due_in(0, on: 2))
+  pool.request(c, failed_on(9))
+  pool.withdraw(a)
+  expect pool.serial_for(c) == "1" and pool.serial_for(b) is none
 }
