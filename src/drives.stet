@@ -29,3 +29,6 @@ pub fn Need.is_more_urgent_than(self, other: Need) -> Bool {
   if (self is :failed(_)) != (other is :failed(_)) { return self is :failed(_) }
   @due_day() < other.due_day()
 }
+
+// What a log line changed. `need` is none if the drive no longer needs a spare.
+pub data Event { date: time.Date, drive: Drive, need: Need? }

@@ -1,5 +1,5 @@
 // The spare pool, and the rules for which drive gets which spare.
-import ./drives { Drive, Kind, Need, Spare }
+import ./drives { Drive, Event, Kind, Need, Spare }
 
 // A spare is known by its index in `spares`, which never changes. A drive that's in `needs` but not
 // in `reserved` is uncovered.
@@ -44,6 +44,15 @@ pub fn Pool.new(take spares: List<Spare>) -> Pool {
 }
 
 pub fn Pool.spare_for(self, drive: Drive) -> read Spare? { @spares[try @reserved.get(drive)] }
+
+// Applies an event in one step, and returns the spare that its drive then holds.
+pub fn Pool.apply(edit self, event: Event) -> Spare? {
+  claim @needs.has(event.drive) == (event.need is not none)
+  claim if event.need is none { result is none and not @reserved.has(event.drive) }
+
+  if event.need is some(need) { @request(event.drive, need) } else { @withdraw(event.drive) }
+  @spare_for(event.drive)
+}
 
 fn Pool.has_failed(self, drive: Drive) -> Bool { @needs.get(drive) is some(:failed(_)) }
 

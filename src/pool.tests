@@ -1,3 +1,4 @@
+import ./model { Model, Step, StockItem }
 import ./samples { big_sata, drive_at, due_in, failed_on, sas, spare_at }
 
 const a = drive_at("ams", "a")
@@ -110,4 +111,14 @@ test "a released spare goes to a failure before a prediction that's overdue" {
   pool.request(c, failed_on(9))
   pool.withdraw(a)
   expect pool.serial_for(c) == "1" and pool.serial_for(b) is none
+}
+
+test "the pool agrees with a plain model" (stock: List<StockItem>, steps: List<Step>) {
+  spares = model.spares_of(stock)
+  var pool = Pool.new(spares), plain = Model.new(spares)
+  for step in steps {
+    event = step.event()
+    expect pool.apply(event) == plain.apply(event)
+    expect plain.matches(pool)
+  }
 }

@@ -1,0 +1,111 @@
+// A slow, plain pool that's written from the rules and shares no logic with the real one, and
+// small inputs to compare them on.
+import ./drives { Drive, Event, Need, Spare }
+import ./pool { Pool }
+import ./samples { big_sata, day, drive_at, due_in, failed_on, sas, sata, spare_at }
+
+data Slot { spare: Spare, holder: Drive? = none }
+data Ticket { drive: Drive, is_prediction: Bool, due: Int }
+pub data Model { slots: List<Slot>, tickets: List<Ticket> = [] }
+
+pub fn Model.new(spares: [Spare]) -> Model {
+  in_order = spares.sorted_by(spare => (spare.site[..], spare.serial[..]))
+  Model { slots: in_order.map(spare => Slot { spare }) }
+}
+
+fn Model.slot_of(self, drive: Drive) -> Int? { @slots.find_where(slot => slot.holder == drive) }
+
+fn ticket_for(drive: Drive, need: Need) -> Ticket {
+  match need {
+    :failed(on) => Ticket { drive, is_prediction: false, due: on.day_number() }
+    :predicted(on, horizon) => Ticket { drive, is_prediction: true, due: on.day_number() + horizon }
+  }
+}
+
+fn Model.free_slot_for(self, drive: Drive) -> Int? {
+  @slots.find_where(
+    slot => slot.holder is none and slot.spare.kind == drive.kind and slot.spare.site == drive.site
+  ) else @slots.find_where(slot => slot.holder is none and slot.spare.kind == drive.kind)
+}
+
+fn Model.slot_to_take_for(self, drive: Drive) -> Int? {
+  loser = try @tickets.last_where(
+    ticket => ticket.is_prediction
+      and ticket.drive.kind == drive.kind
+      and @slot_of(ticket.drive) is not none
+  )
+  @slot_of(loser.drive)
+}
+
+// Notes the event, and then offers a spare to every drive that has none, most urgent first.
+pub fn Model.apply(edit self, event: Event) -> Spare? {
+  if event.need is some(need) {
+    @tickets.retain(ticket => ticket.drive != event.drive or not ticket.is_prediction)
+    if not @tickets.any(ticket => ticket.drive == event.drive) {
+      @tickets.push(ticket_for(event.drive, need))
+    }
+  } else {
+    @tickets.retain(ticket => ticket.drive != event.drive)
+    if @slot_of(event.drive) is some(at) { @slots[at].holder = none }
+  }
+
+  @tickets.sort_by(t => (t.is_prediction, t.due, t.drive.site[..], t.drive.name[..]))
+  for ticket in copy @tickets {
+    if @slot_of(ticket.drive) is not none { continue }
+    if @free_slot_for(ticket.drive) is some(at) {
+      @slots[at].holder = ticket.drive
+    } else if not ticket.is_prediction and @slot_to_take_for(ticket.drive) is some(at) {
+      @slots[at].holder = ticket.drive
+    }
+  }
+
+  @slots[try @slot_of(event.drive)].spare
+}
+
+// Whether the pool has the same needs, reservations and number of free spares.
+pub fn Model.matches(self, real: Pool) -> Bool {
+  real.free.size == @slots.count(slot => slot.holder is none)
+    and real.needs.size == @tickets.size
+    and real.needs.all((drive, need) => @tickets.has(ticket_for(drive, need)))
+    and @slots.all(
+      slot => slot.holder is none
+        or slot.holder is some(drive) and real.spare_for(drive) == slot.spare
+    )
+}
+
+// There are few of each, and most drives are of one kind, so that they compete for spares.
+pub type Site = ams | fra | lon
+pub type Bay = a | b | c | d
+pub type Few = Int where 0 <= it <= 3
+pub type News = predict(Few) | failure | withdrawal
+
+pub data StockItem { site: Site, like: Bay }
+pub data Step { site: Site, bay: Bay, on: Few, news: News }
+
+fn Bay.drive(self, site: Site) -> Drive {
+  drive_at(site.name, @name, match self {
+    :a | :b => sata
+    :c => sas
+    :d => big_sata
+  })
+}
+
+// Keeps to four spares, so that they run out.
+pub fn spares_of(stock: [StockItem]) -> List<Spare> {
+  var spares = List<Spare>()
+  for at, item in stock.first_items(4) {
+    spares.push(spare_at(item.site.name, "s{at}", item.like.drive(item.site).kind))
+  }
+
+  spares
+}
+
+pub fn Step.event(self) -> Event {
+  need: Need? = match @news {
+    :predict(horizon) => due_in(horizon, @on)
+    :failure => failed_on(@on)
+    :withdrawal => none
+  }
+
+  Event { date: day(@on), drive: @bay.drive(@site), need }
+}
