@@ -1,0 +1,69 @@
+// Follows one site's drives through its log, and says when their need for a spare changes.
+import time
+import ./drives { Drive, Event, Horizon, Kind, Need }
+import ./trend { Count, Trend }
+
+const error_limit = 100
+const reallocated_limit = 200
+
+pub type Health = working(errors: Count, reallocated: Count) | failed | removed
+pub data Reading { date: time.Date, drive: Text, kind: Kind, health: Health }
+
+// A reading that doesn't fit with the earlier ones.
+pub table Contradiction | message: Str {
+  out_of_order          | "the date is earlier than the one before it"
+  kind_changed          | "the drive's capacity or interface has changed, but it was never removed"
+}
+
+type Stage = healthy | predicted | failed
+type History { kind: Kind, errors: Trend, reallocated: Trend, stage: Stage = :healthy }
+
+pub type Fleet { site: Text, drives: Map<Text, History> = Map(), last_date: time.Date? = none }
+
+pub fn Fleet.new(site: Str) -> Fleet { Fleet { site } }
+
+// Takes the next reading. Returns none if it changes nothing for the pool.
+pub fn Fleet.observe(edit self, reading: Reading) -> Event? {
+  Reading { date, drive: name, kind, health } = reading
+  if @last_date is some(last) and date < last { fail Contradiction.out_of_order }
+  @last_date = date
+
+  edit history = @drives.get_or_insert_by(name, () => History {
+    kind,
+    errors: Trend.new(),
+    reallocated: Trend.new(),
+  })
+
+  if history.kind != kind { fail Contradiction.kind_changed }
+  had_need = history.stage is not :healthy
+
+  need: Need? = match health {
+    :removed => {
+      @drives.swap_remove(name)
+      none
+    }
+    _ if history.stage is :failed => return none
+    :failed => {
+      history.stage = :failed
+      :failed(date)
+    }
+    :working(errors, reallocated) => history.predict(date, errors, reallocated)
+  }
+
+  if need is none and not had_need { return none }
+  Event { date, drive: Drive { site: @site, name, kind }, need }
+}
+
+// Whichever count will reach its limit first sets the horizon.
+fn History.predict(edit self, date: time.Date, errors: Count, reallocated: Count) -> Need? {
+  horizon = sooner(
+    @errors.add(date, errors, error_limit),
+    @reallocated.add(date, reallocated, reallocated_limit),
+  )
+  @stage = if horizon is none { :healthy } else { :predicted }
+  :predicted(date, try horizon)
+}
+
+fn sooner(first: Horizon?, second: Horizon?) -> Horizon? {
+  if first is some(a) and second is some(b) { min(a, b) } else { first else second }
+}
