@@ -1,0 +1,99 @@
+// Reads the list of spares and the drive logs, which are both CSV with a header.
+import csv
+import io
+import time
+import ./drives { Gigabytes, Kind, Spare }
+import ./fleet { Health, Reading }
+import ./trend { Count }
+
+// A file that can't be read or makes no sense. The message names the file.
+pub data BadInput { message: Text }
+
+type Name = Text where not it.is_empty(), "can't be blank"
+type Status = ok | failed | removed
+
+data SpareRow { site: Name, serial: Name, capacity_gb: Gigabytes, interface: Name }
+SpareRow is csv.Csv
+
+// A drive that has failed or gone may have no counts to report.
+data LogRow {
+  date: time.Date,
+  drive: Name,
+  capacity_gb: Gigabytes,
+  interface: Name,
+  errors: Count?,
+  reallocated: Count?,
+  status: Status,
+}
+
+LogRow is csv.Csv
+
+pub fn bad_line(path: Path, line: Int, reason: Str) -> BadInput {
+  BadInput { message: "{path.display()}:{line}: {reason}" }
+}
+
+pub fn read_spares(path: Path) -> List<Spare> {
+  var spares = List<Spare>(), lines_by_serial = Map<Text, Int>()
+  each_row<SpareRow>(path, (line, row) => {
+    // One spare that's listed twice would be promised to two drives.
+    if lines_by_serial.put(row.serial, line) is some(earlier) {
+      fail bad_line(path, line, "this serial is already on line {earlier}")
+    }
+
+    kind = kind_of(row.capacity_gb, row.interface)
+    spares.push(Spare { site: row.site, serial: row.serial, kind })
+  })
+
+  spares
+}
+
+// Calls `handle` with each line's number and reading, as the log is read.
+pub fn each_reading<E>(path: Path, handle: fn(Int, Reading) fails E | BadInput) {
+  each_row<LogRow>(path, (line, row) => {
+    health = row.health() else fail bad_line(path, line, "a drive that's ok needs both counts")
+    kind = kind_of(row.capacity_gb, row.interface)
+    handle(line, Reading { date: row.date, drive: row.drive, kind, health })
+  })
+}
+
+fn kind_of(capacity_gb: Gigabytes, interface: Str) -> Kind {
+  Kind { capacity_gb, interface: interface.lower_ascii() }
+}
+
+fn LogRow.health(self) -> Health? {
+  match @status {
+    :ok => :working(try @errors, try @reallocated)
+    :failed => :failed
+    :removed => :removed
+  }
+}
+
+fn each_row<Row: csv.Csv + Owned, E>(path: Path, handle: fn(Int, Row) fails E | BadInput) {
+  var rows = csv.named_line_reader(',')
+  var input = io.reader(path) catch e { fail unreadable(e) }
+  while (input.read_line() catch e { fail unreadable(e) }) is some(line) {
+    match rows.add_line(line) {
+      :row => {
+        row = rows.decode<Row>(csv.RecordOptions { trim_cells: true }) catch e {
+          hint = if e.hint.is_empty() { "" } else { " ({e.hint})" }
+          fail bad_line(path, rows.line, "{e.column}: {e.message}{hint}")
+        }
+
+        handle(rows.line, row)
+      }
+      :need_input => {}
+      :invalid(reason) => fail bad_line(path, rows.error_line(), "{reason.message()}")
+    }
+  }
+
+  if rows.end() is :invalid(reason) { fail bad_line(path, rows.error_line(), "{reason.message()}") }
+
+  // Without this, a file that's empty or isn't ours would pass for one with nothing to report.
+  for column in csv.column_names<Row>() {
+    if not rows.names.any(name => name.trim() == column) {
+      fail BadInput { message: "{path.display()}: there's no column named {column}" }
+    }
+  }
+}
+
+fn unreadable(failure: io.Error) -> BadInput { BadInput { message: failure.unquoted() } }

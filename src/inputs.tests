@@ -1,0 +1,74 @@
+import system { FakeDisk }
+import ./samples { day, sas, sata, spare_at }
+
+with Fs, Disk, FileInfo, FileControl = FakeDisk.new()
+
+const spares_header = "site,serial,capacity_gb,interface\n"
+const log_header = "date,drive,capacity_gb,interface,errors,reallocated,status\n"
+
+fn spares_in(text: Str) -> List<Spare> {
+  io.save("spares.csv", text)
+  read_spares("spares.csv")
+}
+
+fn readings_in(text: Str) -> List<Reading> {
+  io.save("ams.csv", text)
+  var readings = List<Reading>()
+  each_reading("ams.csv", (_, reading) => readings.push(reading))
+  readings
+}
+
+fn complaint_about(log_lines: Str) -> Text {
+  _ = readings_in(log_header + log_lines) catch BadInput(bad) { return bad.message }
+  "none"
+}
+
+test "columns are found by name, and spaces, CR LF and an interface's case don't matter" {
+  expect spares_in(
+    "\u{feff}serial, site,shelf,interface,capacity_gb\r\n S1 ,ams,3,SAS,4000\r\n\r\n"
+  ) == [spare_at("ams", "S1", sas)]
+}
+
+test "a serial can't be listed twice, even at another site" {
+  expect spares_in(spares_header + "ams,S1,4000,sata\nfra,S1,4000,sata\n") fails BadInput {
+    message: "spares.csv:3: this serial is already on line 2",
+  }
+}
+
+test "a file may have no rows, but it needs its header" {
+  expect spares_in(spares_header).is_empty()
+  expect spares_in("") fails BadInput { message: "spares.csv: there's no column named site" }
+  expect readings_in(spares_header) fails BadInput {
+    message: "ams.csv: there's no column named date",
+  }
+}
+
+test "a log has readings, failures and removals" {
+  readings = readings_in(
+    log_header + """
+      2027-01-01,a,4000,sata,3,8,ok
+      2027-01-02,a,4000,sata,,,failed
+      2027-01-02,a,4000,sata,3,8,removed
+      """
+  )
+  expect readings == [
+    Reading { date: day(1), drive: "a", kind: sata, health: :working(3, 8) },
+    Reading { date: day(2), drive: "a", kind: sata, health: :failed },
+    Reading { date: day(2), drive: "a", kind: sata, health: :removed },
+  ]
+}
+
+test complaint_about {
+  "2027-01-01,a,4000,sata,3,,ok"   => "ams.csv:2: a drive that's ok needs both counts"
+  "2027-02-30,a,4000,sata,3,1,ok"  => "ams.csv:2: date: must be a date, such as 2026-01-02"
+  "2027-01-01, ,4000,sata,3,1,ok"  => "ams.csv:2: drive: can't be blank"
+  "2027-01-01,a,0,sata,3,1,ok"     => "ams.csv:2: capacity_gb: must be at least 1"
+  "2027-01-01,a,4000,sata,-3,1,ok" => "ams.csv:2: errors: must be at least 0"
+  "2027-01-01,a,4000"              => "ams.csv:2: a row has a different number of cells than the header"
+  `2027-01-01,"a,4000`             => "ams.csv:2: a quote isn't closed"
+}
+
+test "an unknown status is refused, with the choices" {
+  expect complaint_about("2027-01-01,a,4000,sata,3,1,dead")
+    == "ams.csv:2: status: must be one of the allowed values (ok, failed, removed)"
+}
