@@ -1,0 +1,49 @@
+import ./samples { big_sata, drive_at, due_in, failed_on, spare_at }
+
+test "a report with nothing to do says so" {
+  expect text(Pool.new([spare_at("ams", "S1")])) == """
+    Reservations: none
+
+    Shortfalls (uncovered drives): none
+
+    To order: none
+
+    Spares: 1 on hand, 0 reserved, 1 free
+
+    """
+}
+
+test "drives are listed most urgent first, and orders by site and kind" {
+  var spares = Pool.new([spare_at("ams", "S1"), spare_at("ams", "S2")])
+  spares.request(drive_at("ams", "a"), due_in(1))
+  spares.request(drive_at("fra", "b"), due_in(60))
+  spares.request(drive_at("fra", "c"), due_in(30))
+  spares.request(drive_at("lon", "d"), failed_on(3))
+  spares.request(drive_at("ams", "e", big_sata), failed_on(4))
+  expect text(spares) == """
+    Reservations:
+    SITE  DRIVE  GB    INTERFACE  STATUS                           SPARE  FROM
+    lon   d      4000  sata       failed on 2027-01-03             S2     ams
+    ams   a      4000  sata       predicted 1 day from 2027-01-01  S1     ams
+
+    Shortfalls (uncovered drives):
+    SITE  DRIVE  GB    INTERFACE  STATUS
+    ams   e      8000  sata       failed on 2027-01-04
+    fra   c      4000  sata       predicted 30 days from 2027-01-01
+    fra   b      4000  sata       predicted 60 days from 2027-01-01
+
+    To order:
+    SITE  GB    INTERFACE  COUNT
+    ams   8000  sata       1
+    fra   4000  sata       2
+
+    Spares: 2 on hand, 2 reserved, 0 free
+
+    """
+}
+
+test "a name can't add a line to the report, or control the terminal" {
+  var spares = Pool.new([])
+  spares.request(drive_at("ams", "a\nb\u{1b}[2J"), due_in(1))
+  expect text(spares).contains("a\u{fffd}b\u{fffd}[2J")
+}
