@@ -18,6 +18,9 @@ pub type Need = failed(on: time.Date) | predicted(on: time.Date, horizon: Horizo
 // Returns the day on which the drive failed or is expected to. Horizons are compared by this, since
 // 30 days from last month's reading may be sooner than 10 days from today's.
 pub fn Need.due_day(self) -> Int {
+  claim if self is :failed(on) { result == on.day_number() }
+  claim if self is :predicted(on, horizon) { result - on.day_number() == horizon }
+
   match self {
     :failed(on) => on.day_number()
     :predicted(on, horizon) => on.day_number() + horizon
@@ -26,6 +29,13 @@ pub fn Need.due_day(self) -> Int {
 
 // Failures come before predictions, and then the earlier day comes first.
 pub fn Need.is_more_urgent_than(self, other: Need) -> Bool {
+  claim result
+    == if self is :failed(_) {
+      other is :predicted(_, _) or @due_day() < other.due_day()
+    } else {
+      other is :predicted(_, _) and @due_day() < other.due_day()
+    }
+
   if (self is :failed(_)) != (other is :failed(_)) { return self is :failed(_) }
   @due_day() < other.due_day()
 }

@@ -54,13 +54,12 @@ pub fn Pool.apply(edit self, event: Event) -> Spare? {
   @spare_for(event.drive)
 }
 
-fn Pool.has_failed(self, drive: Drive) -> Bool { @needs.get(drive) is some(:failed(_)) }
-
 // Records what a drive needs now, and reserves a spare for it unless it has one. A drive that has
 // failed stays failed until it's withdrawn.
 pub fn Pool.request(edit self, drive: Drive, need: Need) {
   claim identical(@spares, old @spares)
-  claim @needs.get(drive) == if old @has_failed(drive) { (old @needs)[drive] } else { need }
+  claim @needs.get(drive)
+    == if (old @needs).get(drive) is some(:failed(_)) { (old @needs)[drive] } else { need }
   claim every other: Drive {
     other == drive or @needs.get(other) == (old @needs).get(other)
   }
@@ -83,7 +82,7 @@ pub fn Pool.request(edit self, drive: Drive, need: Need) {
     }
   }
 
-  if @has_failed(drive) { return }
+  if @needs.get(drive) is some(:failed(_)) { return }
 
   // A free spare can only fit a drive that's new, since any other would have had it by now.
   if not @needs.has(drive) and @best_free_spare(drive) is some(spare) {
@@ -107,6 +106,18 @@ pub fn Pool.withdraw(edit self, drive: Drive) {
   claim not @needs.has(drive) and not @reserved.has(drive)
   claim if (old @reserved).get(drive) is some(spare) {
     @free.has(spare) or any _, held in @reserved { held == spare }
+  }
+
+  // A drive that gets the spare was at least as urgent as any that it fits and that's still
+  // waiting.
+  claim every heir, _ in @reserved {
+    if not (old @reserved).has(heir) {
+      every other, need in @needs {
+        if other.kind == heir.kind and not @reserved.has(other) {
+          not need.is_more_urgent_than(@needs[heir])
+        }
+      }
+    }
   }
 
   // No other drive's need or spare is touched.
