@@ -22,3 +22,19 @@
 6. No drive goes without while a spare that fits is free, and no failed drive goes without while a
    prediction holds one that fits.
 7. The same files give the same report, whichever site's log is read fastest.
+
+## Other rules
+- A count's rate runs from its first reading on the last day that's at least 7 days back, or from
+  its oldest reading if none is. Less than a day counts as a day.
+- A count that falls is taken to have been reset, and its rate starts again from there.
+- Only a log line withdraws a prediction. One whose drive stops reporting stays, even past its horizon.
+- A failed drive stays failed until it's removed, whatever its later lines say.
+- A drive is known by its site and name. The name can be used again after a removal, and until
+  then a change of capacity or interface is an error.
+- On the same date, sites take turns in order of name, each with all of that day's lines.
+- Of two drives that are equally urgent, the one that's first by site and then name comes first.
+- A spare that has to come from another site comes from the first by name that has one free. A
+  reservation isn't moved when a nearer spare comes free.
+- A site can have spares and no log, as a depot does.
+- An interface's case doesn't matter, and a site's, a drive's and a serial's does.
+- Columns may be in any order, and extra ones are ignored. A file with no header is an error.
