@@ -29,6 +29,21 @@ pub type Pool {
       every holder, _ in @reserved { holder.kind != drive.kind or @needs[holder] is :failed(_) }
     }
   }
+  // No method, even one that's added later, changes what's on hand or does a drive harm.
+  claim every method {
+    identical(@spares, old @spares) and harms_no_drive(old self, self)
+  }
+
+// A drive that still needs its spare keeps it, unless it's still working and a failed drive has it.
+spec fn harms_no_drive(was: Pool, now: Pool) -> Bool {
+  every drive, spare in was.reserved {
+    if now.needs.has(drive) and now.reserved.get(drive) != spare {
+      now.needs[drive] is :predicted(_, _) and any taker, taken in now.reserved {
+        taken == spare and now.needs.get(taker) is some(:failed(_))
+      }
+    }
+  }
+}
 
 // Returns a pool in which every spare is free, sorted by site, capacity and interface.
 pub fn Pool.new(take spares: List<Spare>) -> Pool {
@@ -43,36 +58,64 @@ pub fn Pool.new(take spares: List<Spare>) -> Pool {
   Pool { spares, free, reserved: Map(), needs: Map() }
 }
 
-pub fn Pool.spare_for(self, drive: Drive) -> read Spare? { @spares[try @reserved.get(drive)] }
+pub fn Pool.spare_for(self, drive: Drive) -> read Spare? {
+  claim (result is not none) == @reserved.has(drive)
+  claim if result is some(spare) {
+    spare == @spares[@reserved[drive]] and spare.kind == drive.kind
+  }
 
-// Applies an event in one step, and returns the spare that its drive then holds.
-pub fn Pool.apply(edit self, event: Event) -> Spare? {
-  claim @needs.has(event.drive) == (event.need is not none)
-  claim if event.need is none { result is none and not @reserved.has(event.drive) }
-
-  if event.need is some(need) { @request(event.drive, need) } else { @withdraw(event.drive) }
-  @spare_for(event.drive)
+  @spares[try @reserved.get(drive)]
 }
 
-// Records what a drive needs now, and reserves a spare for it unless it has one. A drive that has
-// failed stays failed until it's withdrawn.
-pub fn Pool.request(edit self, drive: Drive, need: Need) {
-  claim identical(@spares, old @spares)
+// Applies an event in one step, and returns the spare that its drive then holds. Other modules have
+// no other way to change the pool, so the rules about a change are claimed here.
+pub fn Pool.apply(edit self, event: Event) -> Spare? {
+  spec drive = event.drive
+  claim result == @spare_for(drive)
+
+  // The event sets its drive's need, and no other. A failure stands until it's withdrawn.
   claim @needs.get(drive)
-    == if (old @needs).get(drive) is some(:failed(_)) { (old @needs)[drive] } else { need }
+    == if event.need is not none and (old @needs).get(drive) is some(:failed(_)) {
+      (old @needs).get(drive)
+    } else {
+      event.need
+    }
+
   claim every other: Drive {
     other == drive or @needs.get(other) == (old @needs).get(other)
   }
 
-  // A drive's spare only ever goes to an actual failure that had none, when no free spare fits.
-  // The drive that loses it is a prediction, which is left uncovered, and none is further off.
+  // A withdrawal releases the drive's spare in this step, and takes nobody else's.
+  claim if event.need is none {
+    not @reserved.has(drive) and every holder, spare in old @reserved {
+      if holder == drive {
+        @free.has(spare) or any _, held in @reserved { held == spare }
+      } else {
+        @reserved.get(holder) == spare
+      }
+    }
+  }
+
+  // A drive that gets the released spare is at least as urgent as any of its kind that still waits.
+  claim every heir, _ in @reserved {
+    if event.need is none and not (old @reserved).has(heir) {
+      every other, need in @needs {
+        if other.kind == heir.kind and not @reserved.has(other) {
+          not need.is_more_urgent_than(@needs[heir])
+        }
+      }
+    }
+  }
+
+  // On any other event, a drive's spare only goes to an actual failure that had none, when no free
+  // spare fits. The loser is a prediction, which is left uncovered, and none is further off.
   claim every loser, spare in old @reserved {
-    if @reserved.get(loser) != spare {
-      need is :failed(_)
+    if event.need is not none and @reserved.get(loser) != spare {
+      event.need is some(:failed(_))
         and not (old @reserved).has(drive)
         and @reserved.get(drive) == spare
         and (every free in old @free { @spares[free].kind != drive.kind })
-        and @needs[loser] is :predicted(_, _)
+        and @needs.get(loser) is some(:predicted(_, _))
         and not @reserved.has(loser)
         and every other, _ in old @reserved {
           if other.kind == drive.kind and @needs[other] is :predicted(_, _) {
@@ -82,6 +125,12 @@ pub fn Pool.request(edit self, drive: Drive, need: Need) {
     }
   }
 
+  if event.need is some(need) { @request(event.drive, need) } else { @withdraw(event.drive) }
+  @spare_for(event.drive)
+}
+
+// Records what a drive needs now, and reserves a spare for it unless it has one.
+fn Pool.request(edit self, drive: Drive, need: Need) {
   if @needs.get(drive) is some(:failed(_)) { return }
 
   // A free spare can only fit a drive that's new, since any other would have had it by now.
@@ -101,32 +150,7 @@ pub fn Pool.request(edit self, drive: Drive, need: Need) {
 
 // Forgets a drive's need. Its spare goes to the most urgent uncovered drive that it fits, or else
 // is free again.
-pub fn Pool.withdraw(edit self, drive: Drive) {
-  claim identical(@spares, old @spares)
-  claim not @needs.has(drive) and not @reserved.has(drive)
-  claim if (old @reserved).get(drive) is some(spare) {
-    @free.has(spare) or any _, held in @reserved { held == spare }
-  }
-
-  // A drive that gets the spare was at least as urgent as any that it fits and that's still
-  // waiting.
-  claim every heir, _ in @reserved {
-    if not (old @reserved).has(heir) {
-      every other, need in @needs {
-        if other.kind == heir.kind and not @reserved.has(other) {
-          not need.is_more_urgent_than(@needs[heir])
-        }
-      }
-    }
-  }
-
-  // No other drive's need or spare is touched.
-  claim every other: Drive {
-    other == drive or @needs.get(other) == (old @needs).get(other)
-  }
-
-  claim every other, spare in old @reserved { other == drive or @reserved.get(other) == spare }
-
+fn Pool.withdraw(edit self, drive: Drive) {
   spare = @reserved.get(drive) else {
     @needs.swap_remove(drive)
     return

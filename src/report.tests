@@ -1,4 +1,12 @@
-import ./samples { big_sata, drive_at, due_in, failed_on, spare_at }
+import ./samples { big_sata, day, drive_at, due_in, failed_on, spare_at }
+import ./drives { Event, Spare }
+
+// Returns the pool after these drives have asked for a spare, in order.
+fn pool_after(spares: List<Spare>, needs: [(Drive, Need)]) -> Pool {
+  var pool = Pool.new(spares)
+  for (drive, need) in needs { _ = pool.apply(Event { date: day(1), drive, need }) }
+  pool
+}
 
 test "a report with nothing to do says so" {
   expect text(Pool.new([spare_at("ams", "S1")])) == """
@@ -14,12 +22,16 @@ test "a report with nothing to do says so" {
 }
 
 test "drives are listed most urgent first, and orders by site and kind" {
-  var spares = Pool.new([spare_at("ams", "S1"), spare_at("ams", "S2")])
-  spares.request(drive_at("ams", "a"), due_in(1))
-  spares.request(drive_at("fra", "b"), due_in(60))
-  spares.request(drive_at("fra", "c"), due_in(30))
-  spares.request(drive_at("lon", "d"), failed_on(3))
-  spares.request(drive_at("ams", "e", big_sata), failed_on(4))
+  spares = pool_after(
+    [spare_at("ams", "S1"), spare_at("ams", "S2")],
+    [
+      (drive_at("ams", "a"), due_in(1)),
+      (drive_at("fra", "b"), due_in(60)),
+      (drive_at("fra", "c"), due_in(30)),
+      (drive_at("lon", "d"), failed_on(3)),
+      (drive_at("ams", "e", big_sata), failed_on(4)),
+    ],
+  )
   expect text(spares) == """
     Reservations:
     SITE  DRIVE  GB    INTERFACE  STATUS                           SPARE  FROM
@@ -43,7 +55,6 @@ test "drives are listed most urgent first, and orders by site and kind" {
 }
 
 test "a name can't add a line to the report, or control the terminal" {
-  var spares = Pool.new([])
-  spares.request(drive_at("ams", "a\nb\u{1b}[2J"), due_in(1))
+  spares = pool_after([], [(drive_at("ams", "a\nb\u{1b}[2J"), due_in(1))])
   expect text(spares).contains("a\u{fffd}b\u{fffd}[2J")
 }
