@@ -33,8 +33,13 @@ pub fn bad_line(path: Path, line: Int, reason: Str) -> BadInput {
 }
 
 pub fn read_spares(path: Path) -> List<Spare> {
+  claim if succeeds { result.all_distinct(spare => spare.serial) }
+
   var spares = List<Spare>(), lines_by_serial = Map<Text, Int>()
   each_row<SpareRow>(path, (line, row) => {
+    invariant spares.all_distinct(spare => spare.serial)
+    invariant every spare in spares { lines_by_serial.has(spare.serial) }
+
     // One spare that's listed twice would be promised to two drives.
     if lines_by_serial.put(row.serial, line) is some(earlier) {
       fail bad_line(path, line, "this serial is already on line {earlier}")

@@ -13,7 +13,8 @@ pub type Pool {
   claim @free.size + @reserved.size == @spares.size
   claim every spare in @free { 0 <= spare < @spares.size }
   claim every _, spare in @reserved { 0 <= spare < @spares.size and not @free.has(spare) }
-  // No spare is promised to two drives.
+  // No spare is promised to two drives, or is in the pool twice.
+  claim @spares.all_distinct(spare => spare.serial)
   claim every drive, spare in @reserved {
     every other, other_spare in @reserved { other == drive or other_spare != spare }
   }
@@ -47,6 +48,7 @@ spec fn harms_no_drive(was: Pool, now: Pool) -> Bool {
 
 // Returns a pool in which every spare is free, sorted by site, capacity and interface.
 pub fn Pool.new(take spares: List<Spare>) -> Pool {
+  proved require spares.all_distinct(spare => spare.serial)
   claim is_permutation(result.spares, old spares)
   claim result.needs.is_empty() and result.reserved.is_empty()
 
@@ -65,6 +67,13 @@ pub fn Pool.spare_for(self, drive: Drive) -> read Spare? {
   }
 
   @spares[try @reserved.get(drive)]
+}
+
+// The rule as the people at the shelf see it: no serial is promised to two drives.
+pub proof fn no_serial_is_shared(pool: Pool, a: Drive, b: Drive) {
+  claim if a != b and pool.spare_for(a) is some(first) and pool.spare_for(b) is some(second) {
+    first.serial != second.serial
+  }
 }
 
 // Applies an event in one step, and returns the spare that its drive then holds. Other modules have
