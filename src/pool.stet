@@ -9,6 +9,10 @@ pub type Pool {
   pub readonly reserved: Map<Drive, Int>,
   pub readonly needs: Map<Drive, Need>,
 }
+  // The spares are in order of site, so the first that fits is at the first site that has one.
+  claim every later, spare in @spares {
+    every at in 0..later { @spares[at].site <= spare.site }
+  }
   // Free and reserved spares add up to those on hand, and no spare is both.
   claim @free.size + @reserved.size == @spares.size
   claim every spare in @free { 0 <= spare < @spares.size }
@@ -94,6 +98,15 @@ pub fn Pool.apply(edit self, event: Event) -> Spare? {
     other == drive or @needs.get(other) == (old @needs).get(other)
   }
 
+  // A free spare comes from the drive's own site if it can, and else from the first site by name.
+  claim if @reserved.get(drive) is some(taken) and (old @free).has(taken) {
+    @spares[taken].site == drive.site or every other in old @free {
+      if @spares[other].kind == drive.kind {
+        @spares[other].site != drive.site and @spares[taken].site <= @spares[other].site
+      }
+    }
+  }
+
   // A withdrawal releases the drive's spare in this step, and takes nobody else's.
   claim if event.need is none {
     not @reserved.has(drive) and every holder, spare in old @reserved {
@@ -176,6 +189,12 @@ fn Pool.best_free_spare(self, drive: Drive) -> Int? {
   claim if result is some(spare) { @free.has(spare) and @spares[spare].kind == drive.kind }
   claim if result is none {
     every spare in @free { @spares[spare].kind != drive.kind }
+  }
+
+  claim if result is some(chosen) and @spares[chosen].site != drive.site {
+    every spare in @free {
+      if @spares[spare].kind == drive.kind { @spares[spare].site != drive.site and chosen <= spare }
+    }
   }
 
   @free
