@@ -1,68 +1,93 @@
 // The report: the reservations, the shortfalls and what to order.
 import unicode
-import ./drives { Drive, Kind, Need }
+import ./drives { Drive, Kind, Need, Spare }
 import ./pool { Pool, goes_before }
 
-data Order { site: Text, kind: Kind }
+data Reservation { drive: Drive, spare: Spare }
+data Item { site: Text, kind: Kind }  // What an order is for.
+data Order { item: Item, count: Int }
 
 const drive_headings: List<Text> = ["SITE", "DRIVE", "GB", "INTERFACE", "STATUS"]
 
 pub fn text(pool: Pool) -> Text {
-  uncovered = shortfalls(pool)
   totals =
     "Spares: {pool.spares.size} on hand, {pool.reserved.size} reserved, {pool.free.size} free"
-  [
-    reservations_section(pool),
-    shortfalls_section(pool, uncovered),
-    orders_section(uncovered),
-    totals,
-  ].join("\n") + "\n"
+  [reservations_section(pool), shortfalls_section(pool), orders_section(pool), totals].join("\n")
+    + "\n"
 }
 
-// Returns the drives that need a spare and have none.
+// Returns each drive that holds a spare, once, with that spare. The most urgent comes first.
+fn reservations(pool: Pool) -> List<Reservation> {
+  claim every drive: Drive {
+    result.count(row => row.drive == drive) == Int(pool.reserved.has(drive))
+  }
+
+  claim every row in result { pool.spare_for(row.drive) == row.spare }
+
+  by_urgency(pool, pool.reserved.keys()).map(drive => {
+    Reservation { drive, spare: pool.spare_for(drive) else panic("the drive has a reservation") }
+  })
+}
+
+// Returns each drive that needs a spare and has none, once. The most urgent comes first.
 fn shortfalls(pool: Pool) -> List<Drive> {
   claim every drive: Drive {
-    result.has(drive) == (pool.needs.has(drive) and not pool.reserved.has(drive))
+    result.count_of(drive) == Int(pool.needs.has(drive) and not pool.reserved.has(drive))
   }
 
-  pool.needs.keys().filter(drive => not pool.reserved.has(drive))
+  by_urgency(pool, pool.needs.keys().filter(drive => not pool.reserved.has(drive)))
 }
 
-// Returns how many spares of each kind to send to each site, which is one for each shortfall.
-fn orders(uncovered: [Drive]) -> Map<Order, Int> {
-  claim every order: Order {
-    (result.get(order) else 0)
-      == uncovered.count(drive => drive.site == order.site and drive.kind == order.kind)
+// Returns how many spares of each kind to send to each site, in order of site and kind.
+fn orders(pool: Pool) -> List<Order> {
+  // Each site and kind that's short has one order, which is for a spare for each shortfall.
+  claim every item: Item {
+    result.count(order => order.item == item) == Int(count_for(item, shortfalls(pool)) > 0)
   }
 
-  var counts = Map<Order, Int>()
-  for drive in uncovered {
-    counts.increment(Order { site: drive.site, kind: drive.kind })
+  claim every order in result { order.count == count_for(order.item, shortfalls(pool)) }
+
+  // In all, no more and no fewer spares are bought than there are drives without one.
+  claim result.sum(order => order.count) == shortfalls(pool).size
+
+  counts = count_by_item(shortfalls(pool))
+  counts.entry_list()
+    .map(entry => Order { item: entry.key, count: entry.value })
+    .sorted_by(
+      order => (order.item.site[..], order.item.kind.capacity_gb, order.item.kind.interface[..])
+    )
+}
+
+spec fn count_for(item: Item, drives: [Drive]) -> Int {
+  drives.count(drive => drive.site == item.site and drive.kind == item.kind)
+}
+
+fn count_by_item(drives: [Drive]) -> Map<Item, Int> {
+  claim every item: Item { (result.get(item) else 0) == count_for(item, drives) }
+  claim every _, count in result { count > 0 }
+  claim result.values().sum() == drives.size
+
+  var counts = Map<Item, Int>()
+  for drive in drives {
+    counts.increment(Item { site: drive.site, kind: drive.kind })
   }
 
   counts
 }
 
 fn reservations_section(pool: Pool) -> Text {
-  rows = by_urgency(pool, pool.reserved.keys()).map(drive => {
-    spare = pool.spare_for(drive) else panic("the drive has a reservation")
-    drive_cells(drive, pool.needs[drive]) + [spare.serial, spare.site]
-  })
-
+  rows = reservations(pool)
+    .map(row => drive_cells(row.drive, pool.needs[row.drive]) + [row.spare.serial, row.spare.site])
   section("Reservations", drive_headings + ["SPARE", "FROM"], rows)
 }
 
-fn shortfalls_section(pool: Pool, uncovered: [Drive]) -> Text {
-  rows = by_urgency(pool, uncovered).map(drive => drive_cells(drive, pool.needs[drive]))
+fn shortfalls_section(pool: Pool) -> Text {
+  rows = shortfalls(pool).map(drive => drive_cells(drive, pool.needs[drive]))
   section("Shortfalls (uncovered drives)", drive_headings, rows)
 }
 
-fn orders_section(uncovered: [Drive]) -> Text {
-  counts = orders(uncovered)
-  rows = counts.keys()
-    .sorted_by(order => (order.site[..], order.kind.capacity_gb, order.kind.interface[..]))
-    .map(order => order_cells(order, counts[order]))
-  section("To order", ["SITE", "GB", "INTERFACE", "COUNT"], rows)
+fn orders_section(pool: Pool) -> Text {
+  section("To order", ["SITE", "GB", "INTERFACE", "COUNT"], orders(pool).map(order_cells))
 }
 
 fn by_urgency(pool: Pool, take listed: List<Drive>) -> List<Drive> {
@@ -79,8 +104,9 @@ fn drive_cells(drive: Drive, need: Need) -> List<Text> {
   [drive.site, drive.name, "{drive.kind.capacity_gb}", drive.kind.interface, status]
 }
 
-fn order_cells(order: Order, count: Int) -> List<Text> {
-  [order.site, "{order.kind.capacity_gb}", order.kind.interface, "{count}"]
+fn order_cells(order: Order) -> List<Text> {
+  Item { site, kind } = order.item
+  [site, "{kind.capacity_gb}", kind.interface, "{order.count}"]
 }
 
 fn section(title: Str, headings: List<Text>, rows: List<List<Text>>) -> Text {

@@ -1,5 +1,5 @@
 import ./samples { big_sata, day, drive_at, due_in, failed_on, spare_at }
-import ./drives { Event, Spare }
+import ./drives { Event }
 
 // Returns the pool after these drives have asked for a spare, in order.
 fn pool_after(spares: List<Spare>, needs: [(Drive, Need)]) -> Pool {
