@@ -22,8 +22,51 @@ pub type Fleet { site: Text, drives: Map<Text, History> = Map(), last_date: time
 
 pub fn Fleet.new(site: Str) -> Fleet { Fleet { site } }
 
+spec fn Fleet.stage_of(self, name: Text) -> Stage { @drives.get(name)?.stage else :healthy }
+
 // Takes the next reading. Returns none if it changes nothing for the pool.
 pub fn Fleet.observe(edit self, reading: Reading) -> Event? {
+  spec was = old @stage_of(reading.drive)
+
+  // A reading is refused just when its date goes back, or its drive is known as another kind.
+  claim fails
+    == (((old @last_date) is some(last) and reading.date < last)
+      or ((old @drives).get(reading.drive) is some(known) and known.kind != reading.kind))
+
+  claim if succeeds { @last_date == reading.date }
+
+  // A drive has failed from the line that says so until it's removed, and then it needs nothing.
+  claim if succeeds {
+    now = @stage_of(reading.drive)
+    match reading.health {
+      :removed => not @drives.has(reading.drive)
+      :failed => now is :failed
+      :working(_, _) => (now is :failed) == (was is :failed)
+    }
+  }
+
+  // The pool hears of every change of stage and every new horizon, and of nothing else.
+  claim if succeeds {
+    now = @stage_of(reading.drive)
+    (result is not none) == (now != was or now is :predicted)
+  }
+
+  claim if succeeds and result is some(event) {
+    event.date == reading.date
+      and event.drive == Drive { site: @site, name: reading.drive, kind: reading.kind }
+      and match @stage_of(reading.drive) {
+        :healthy => event.need is none
+        :predicted => event.need is some(:predicted(on, _)) and on == reading.date
+        :failed => event.need is some(:failed(on)) and on == reading.date
+      }
+  }
+
+  // No other drive is touched.
+  claim @site == old @site
+  claim every other: Text {
+    other == reading.drive or identical(@drives.get(other), (old @drives).get(other))
+  }
+
   Reading { date, drive: name, kind, health } = reading
   if @last_date is some(last) and date < last { fail Contradiction.out_of_order }
   @last_date = date

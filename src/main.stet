@@ -41,6 +41,11 @@ fn complain(problem: BadInput) -> u8 {
 }
 
 fn main() -> u8 {
+  // There's no report unless the scan found no problem.
+  claim before io.write_stdout(_) {
+    last scan.scan_sites returned problems and problems.is_empty()
+  }
+
   options = cli.read<Options>("spare-pool") catch e { return cli.report(e) }
   var spares = Pool.new(inputs.read_spares(options.spares.path()) catch e { return complain(e) })
   problems = scan.scan_sites(group_by_site(options.logs), event => spares.apply(event))
