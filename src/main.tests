@@ -1,14 +1,12 @@
 // These tests run the real main on a simulated machine.
 import server/scenarios { CommandResult, run_command, start_command, write_file }
-import ./fleet { Fleet, Health, Reading }
-import ./model { Bay, Few, Site }
-import ./samples { day, sata, spare_at }
+import ./logs { Line, log_header }
+import ./model { Model, Site, StockItem }
 
 const sample_spares: [u8] = embed "../sample/spares.csv"
 const sample_logs = embed "../sample/logs/"
 const sample_report: [u8] = embed "../sample/report.txt"
 const sample_command = "spares.csv ams.csv fra.csv lon.csv"
-const log_header = "date,drive,capacity_gb,interface,errors,reallocated,status\n"
 
 fn with_sample(scene: fn()) {
   scenarios.run(main, autostart: false, () => {
@@ -56,6 +54,37 @@ test "bad input gives no report, and a line for each site that has some" with sc
   })
 }
 
+test "a depot needs no log, and case matters in every name but an interface's" with scenarios {
+  with_sample(() => {
+    write_file(
+      "spares.csv",
+      "site,serial,capacity_gb,interface\ndepot,s1,4000,SATA\nAMS,S1,4000,sata\n",
+    )
+    write_file(
+      "ams.csv",
+      log_header + "2027-01-01,a,4000,Sata,,,failed\n2027-01-01,A,4000,sata,,,failed\n",
+    )
+    write_file("AMS.csv", log_header + "2027-01-01,a,4000,sata,,,failed\n")
+    expect run_command("spares.csv ams.csv AMS.csv").stdout == """
+      Reservations:
+      SITE  DRIVE  GB    INTERFACE  STATUS                SPARE  FROM
+      AMS   a      4000  sata       failed on 2027-01-01  S1     AMS
+      ams   a      4000  sata       failed on 2027-01-01  s1     depot
+
+      Shortfalls (uncovered drives):
+      SITE  DRIVE  GB    INTERFACE  STATUS
+      ams   A      4000  sata       failed on 2027-01-01
+
+      To order:
+      SITE  GB    INTERFACE  COUNT
+      ams   4000  sata       1
+
+      Spares: 2 on hand, 2 reserved, 0 free
+
+      """
+  })
+}
+
 test "at least one log is needed" with scenarios {
   with_sample(() => { expect run_command("spares.csv").exit_code == 2 })
 }
@@ -68,46 +97,28 @@ test "a report that nobody reads ends with 3" with scenarios {
   })
 }
 
-table Entry | cells: Str {
-  clean     | "0,0,ok"
-  errors    | "30,0,ok"
-  sectors   | "30,90,ok"
-  failed    | ",,failed"
-  removed   | ",,removed"
-}
-
-fn Entry.health(self) -> Health {
-  match self {
-    :clean => :working(0, 0)
-    :errors => :working(30, 0)
-    :sectors => :working(30, 90)
-    :failed => :failed
-    :removed => :removed
-  }
-}
-
-data Line { site: Site, bay: Bay, on: Few, entry: Entry }
-
-test "the command agrees with one loop over all the lines, by date and then site" (
+test "the command agrees with a plain model, from the logs to the report" (
+  stock: List<StockItem>,
   lines: List<Line>,
 ) with scenarios {
-  var logs = Site.all.map(_ => Text(log_header))
-  var fleets = Site.all.map(site => Fleet.new(site.name))
-  var expected = Pool.new([spare_at("ams", "S1"), spare_at("lon", "S2")])
-  for line in lines.sorted_by(line => (line.on, line.site.name)) {
-    date = day(line.on * 4)
-    logs[Int(line.site)].add("{date},{line.bay.name},4000,sata,{line.entry.cells}\n")
-    reading = Reading { date, drive: line.bay.name, kind: sata, health: line.entry.health() }
-    if fleets[Int(line.site)].observe(reading) is some(event) { _ = expected.apply(event) }
-  }
+  spares = model.spares_of(stock)
+  written = logs.Logs.new(lines)
+  var plain = Model.new(spares)
+  for event in written.events() { _ = plain.apply(event) }
 
   scenarios.run(main, autostart: false, () => {
-    write_file(
-      "spares.csv",
-      "site,serial,capacity_gb,interface\nlon,S2,4000,sata\nams,S1,4000,sata",
-    )
-    for site in Site.all { write_file("{site.name}.csv", logs[Int(site)]) }
-    expect run_command("spares.csv lon.csv ams.csv fra.csv")
-      == CommandResult { stdout: report.text(expected) }
+    rows = spares.map(s => "{s.site},{s.serial},{s.kind.capacity_gb},{s.kind.interface}\n")
+    write_file("spares.csv", "site,serial,capacity_gb,interface\n" + rows.join(""))
+    var command = "spares.csv"
+    for site in [Site.lon, :ams, :fra] {
+      for at, text in written.files_of(site) {
+        write_file("part{at}/{site.name}.csv", text)
+        command.add(" part{at}/{site.name}.csv")
+      }
+    }
+
+    run = run_command(command)
+    expect run.exit_code == 0 and run.stderr.is_empty()
+    expect run.stdout.lines().map(line => line.words().list().join(" ")) == plain.report()
   })
 }

@@ -5,7 +5,7 @@ import ./pool { Pool }
 import ./samples { big_sata, day, drive_at, due_in, failed_on, sas, sata, spare_at }
 
 data Slot { spare: Spare, holder: Drive? = none }
-data Ticket { drive: Drive, is_prediction: Bool, due: Int }
+data Ticket { drive: Drive, need: Need, is_prediction: Bool, due: Int }
 pub data Model { slots: List<Slot>, tickets: List<Ticket> = [] }
 
 pub fn Model.new(spares: [Spare]) -> Model {
@@ -17,8 +17,13 @@ fn Model.slot_of(self, drive: Drive) -> Int? { @slots.find_where(slot => slot.ho
 
 fn ticket_for(drive: Drive, need: Need) -> Ticket {
   match need {
-    :failed(on) => Ticket { drive, is_prediction: false, due: on.day_number() }
-    :predicted(on, horizon) => Ticket { drive, is_prediction: true, due: on.day_number() + horizon }
+    :failed(on) => Ticket { drive, need, is_prediction: false, due: on.day_number() }
+    :predicted(on, horizon) => Ticket {
+      drive,
+      need,
+      is_prediction: true,
+      due: on.day_number() + horizon,
+    }
   }
 }
 
@@ -73,6 +78,39 @@ pub fn Model.matches(self, real: Pool) -> Bool {
     )
 }
 
+// Returns the report's lines, with one space between cells.
+pub fn Model.report(self) -> List<Text> {
+  var reservations = List<Text>(), shortfalls = List<Text>(), to_order = List<(Text, Int, Text)>()
+  for Ticket { drive, need, .. } in @tickets {
+    status = match need {
+      :failed(on) => "failed on {on}"
+      :predicted(on, 1) => "predicted 1 day from {on}"
+      :predicted(on, days) => "predicted {days} days from {on}"
+    }
+
+    row = "{drive.site} {drive.name} {drive.kind.capacity_gb} {drive.kind.interface} {status}"
+    if @slot_of(drive) is some(at) {
+      reservations.push("{row} {@slots[at].spare.serial} {@slots[at].spare.site}")
+    } else {
+      shortfalls.push(row)
+      to_order.push((drive.site, drive.kind.capacity_gb, drive.kind.interface))
+    }
+  }
+
+  var orders = to_order.sorted()
+    .map(item => "{item.0} {item.1} {item.2} {to_order.count(other => other == item)}")
+  orders.dedup()
+  free = @slots.count(slot => slot.holder is none)
+  section("Reservations", "SITE DRIVE GB INTERFACE STATUS SPARE FROM", reservations)
+    + section("Shortfalls (uncovered drives)", "SITE DRIVE GB INTERFACE STATUS", shortfalls)
+    + section("To order", "SITE GB INTERFACE COUNT", orders)
+    + ["Spares: {@slots.size} on hand, {reservations.size} reserved, {free} free"]
+}
+
+fn section(title: Str, headings: Text, rows: List<Text>) -> List<Text> {
+  if rows.is_empty() { ["{title}: none", ""] } else { ["{title}:", headings] + rows + [""] }
+}
+
 // There are few of each, and most drives are of one kind, so that they compete for spares.
 pub type Site = ams | fra | lon
 pub type Bay = a | b | c | d
@@ -82,7 +120,7 @@ pub type News = predict(Few) | failure | withdrawal
 pub data StockItem { site: Site, like: Bay }
 pub data Step { site: Site, bay: Bay, on: Few, news: News }
 
-fn Bay.drive(self, site: Site) -> Drive {
+pub fn Bay.drive(self, site: Site) -> Drive {
   drive_at(site.name, @name, match self {
     :a | :b => sata
     :c => sas

@@ -1,3 +1,4 @@
+import ./logs { plain_horizon }
 import ./samples { day }
 
 // Returns the horizon after the last of these (day, count) readings, for a limit of 100.
@@ -50,19 +51,8 @@ test "a trend agrees with a search of the whole history" (changes: List<(Gap, Ga
   var trend = Trend.new(), history = List<(Int, Int)>(), today = 1, count = 0
   for (gap, gain) in changes {
     today += gap
-    if gain < 0 and count > 0 { history.clear() }
     count = max(count + gain, 0)
     history.push((today, count))
-
-    base_day = (history.last_where(reading => today - reading.0 >= 7) else history[0]).0
-    base_count = (history.first_where(reading => reading.0 == base_day) else history[0]).1
-    days = max(today - base_day, 1)
-    var expected: Horizon? = none
-    for left in reverse 0..91 {
-      is_reached = count * days + (count - base_count) * left >= 100 * days
-      if count > base_count and is_reached { expected = left }
-    }
-
-    expect trend.add(day(today), count, 100) == expected
+    expect trend.add(day(today), count, 100) == plain_horizon(history, 100)
   }
 }

@@ -1,0 +1,112 @@
+// Generated logs, and the events that they should give. Those are worked out slowly from the rules,
+// with none of the scanners' code.
+import ./drives { Drive, Event, Horizon, Kind, Need }
+import ./model { Bay, Few, Site }
+import ./samples { day }
+
+pub const log_header = "date,drive,capacity_gb,interface,errors,reallocated,status\n"
+
+table Entry | errors: Int | reallocated: Int | status: Str {
+  clean     | 0           | 0                | "ok"
+  erring    | 30          | 0                | "ok"
+  worn      | 0           | 90               | "ok"
+  both      | 60          | 90               | "ok"
+  failed    | 0           | 0                | "failed"
+  removed   | 0           | 0                | "removed"
+}
+
+// If the bay is empty, it gets a drive of the kind that `like` starts with.
+pub data Line { site: Site, bay: Bay, on: Few, entry: Entry, like: Bay, starts_a_log: Bool }
+
+data Row { day: Int, drive: Drive, entry: Entry, starts_a_log: Bool = false }
+
+// Every site's lines, in the order in which they count.
+pub type Logs { rows: List<Row> }
+
+// Each bay starts with a clean reading, so that one more line is enough for a prediction.
+pub fn Logs.new(lines: [Line]) -> Logs {
+  var rows = List<Row>()
+  for site in Site.all {
+    for bay in Bay.all {
+      rows.push(Row { day: 1, drive: bay.drive(site), entry: :clean })
+    }
+  }
+
+  for line in lines.sorted_by(line => (line.on, line.site.name)) {
+    last = rows.last_where(
+      row => row.drive.site == line.site.name and row.drive.name == line.bay.name
+    ) else panic("each bay has a first reading")
+    kind = if last.entry is :removed { line.like.drive(line.site).kind } else { last.drive.kind }
+    drive = Drive { ..last.drive, kind }
+    rows.push(Row {
+      day: 2 + line.on * 4,
+      drive,
+      entry: line.entry,
+      starts_a_log: line.starts_a_log,
+    })
+  }
+
+  Logs { rows }
+}
+
+// Returns the text of each of a site's logs, oldest first.
+pub fn Logs.files_of(self, site: Site) -> List<Text> {
+  var files: List<Text> = [log_header]
+  for Row { day: number, drive, entry, starts_a_log } in @rows {
+    if drive.site != site.name { continue }
+    if starts_a_log { files.push(log_header) }
+    kind = "{drive.kind.capacity_gb},{drive.kind.interface}"
+    counts = if entry.status == "ok" { "{entry.errors},{entry.reallocated}" } else { "," }
+    files[files.size - 1].add("{day(number)},{drive.name},{kind},{counts},{entry.status}\n")
+  }
+
+  files
+}
+
+// A line gives an event if its drive's need is now different, or is a fresh prediction.
+pub fn Logs.events(self) -> List<Event> {
+  var events = List<Event>()
+  for at, row in @rows {
+    was = need_after(@rows[..at].filter(earlier => earlier.drive == row.drive))
+    need = need_after(@rows[..at + 1].filter(earlier => earlier.drive == row.drive))
+    if need != was or need is some(:predicted(_, _)) {
+      events.push(Event { date: day(row.day), drive: row.drive, need })
+    }
+  }
+
+  events
+}
+
+// Returns what a drive needs after all these lines about it.
+fn need_after(rows: [Row]) -> Need? {
+  since_removal = rows[(rows.find_last_where(row => row.entry is :removed) else -1) + 1..]
+  if since_removal.first_where(row => row.entry is :failed) is some(failure) {
+    return :failed(day(failure.day))
+  }
+
+  latest = try since_removal.last()
+  horizons = [
+    plain_horizon(since_removal.map(row => (row.day, row.entry.errors)), 100),
+    plain_horizon(since_removal.map(row => (row.day, row.entry.reallocated)), 200),
+  ]
+  :predicted(day(latest.day), try horizons.filter_map(horizon => horizon).min())
+}
+
+// Searches a count's whole history, as (day, count), for the days left until it reaches `limit`.
+pub fn plain_horizon(readings: [(Int, Int)], limit: Int) -> Horizon? {
+  var history = List<(Int, Int)>()
+  for reading in readings {
+    if history.last() is some(before) and reading.1 < before.1 { history.clear() }
+    history.push(reading)
+  }
+
+  (today, count) = try history.last()
+  base_day = (history.last_where(reading => today - reading.0 >= 7) else history[0]).0
+  rise = count - (history.first_where(reading => reading.0 == base_day) else history[0]).1
+  days = max(today - base_day, 1)
+  for left in 0..=90 {
+    if rise > 0 and count * days + rise * left >= limit * days { return left }
+  }
+
+  none
+}
