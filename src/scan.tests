@@ -2,12 +2,14 @@ import io
 import sim
 import system { FakeDisk }
 import ./drives { Drive }
+import ./logs { Line, Logs, log_header }
+import ./model { Model, Site, StockItem }
 import ./pool { Pool }
 import ./samples { sas, spare_at }
 
 // The pool is behind a port here, so that `always` can look at it between any two steps.
-shared port Watched = WatchedPool { apply, is_sound, holders }
-type WatchedPool { pool: Pool }
+shared port Watched = WatchedPool { restock, apply, is_sound, holders, events }
+type WatchedPool { on_hand: List<Spare>, pool: Pool, plain: Model, applied: List<Event> = [] }
 
 const stock: List<Spare> = [
   spare_at("ams", "S1"),
@@ -15,15 +17,30 @@ const stock: List<Spare> = [
   spare_at("lon", "S3", sas),
 ]
 
-fn WatchedPool.apply(edit self, event: Event) -> Spare? { @pool.apply(event) }
+fn WatchedPool.new(spares: List<Spare>) -> WatchedPool {
+  WatchedPool { on_hand: spares, pool: Pool.new(spares), plain: Model.new(spares) }
+}
 
-// The counts add up, and each spare is either free or held for one drive, which it fits.
+fn WatchedPool.restock(edit self, spares: List<Spare>) { self = WatchedPool.new(spares) }
+
+fn WatchedPool.apply(edit self, event: Event) -> Spare? {
+  @applied.push(event)
+  _ = @plain.apply(event)
+  @pool.apply(event)
+}
+
+fn WatchedPool.events(self) -> List<Event> { @applied }
+
+// The counts add up, and each spare is either free or held for one drive, which it fits. That's the
+// drive that the plain model gives it to, after the events so far.
 fn WatchedPool.is_sound(self) -> Bool {
-  @pool.free.size + @pool.reserved.size == stock.size and stock.all(spare => {
-    held_for = @pool.reserved.keys().filter(drive => @pool.spare_for(drive) == spare)
-    times_free = @pool.free.count(at => @pool.spares[at] == spare)
-    held_for.size + times_free == 1 and held_for.all(drive => drive.kind == spare.kind)
-  })
+  @plain.matches(@pool)
+    and @pool.free.size + @pool.reserved.size == @on_hand.size
+    and @on_hand.all(spare => {
+      held_for = @pool.reserved.keys().filter(drive => @pool.spare_for(drive) == spare)
+      times_free = @pool.free.count(at => @pool.spares[at] == spare)
+      held_for.size + times_free == 1 and held_for.all(drive => drive.kind == spare.kind)
+    })
 }
 
 // Lists each drive that needs a spare, with the one that it has.
@@ -33,12 +50,11 @@ fn WatchedPool.holders(self) -> List<Text> {
     .sorted()
 }
 
-with Watched = WatchedPool { pool: Pool.new(stock) },
-  Fs, Disk, FileInfo, FileControl = FakeDisk.new()
+with Watched = WatchedPool.new(stock), Fs, Disk, FileInfo, FileControl = FakeDisk.new()
 
 fn site_with(site: Str, lines: Str) -> SiteLogs {
   path: Path = "./{site}.csv"
-  io.save(path, "date,drive,capacity_gb,interface,errors,reallocated,status\n{lines}")
+  io.save(path, log_header + lines)
   SiteLogs { site, paths: [path] }
 }
 
@@ -91,6 +107,76 @@ test "when a disk fails, the pool stays sound, and the scan is right or says tha
     () => simulate(() => scan_sites(sites, event => Watched.apply(event))),
   )
   expect not problems.is_empty() or Watched.holders() == final_holders
+}
+
+test "a removal in a site's second log releases a failed drive's spare to another site" {
+  io.save("./ams-1.csv", log_header + "2027-01-01,a,4000,sas,,,failed\n")
+  io.save(
+    "./ams-2.csv",
+    log_header + "2027-01-03,a,4000,sas,,,removed\n2027-01-03,a,4000,sata,,,failed\n",
+  )
+  sites = [
+    SiteLogs { site: "ams", paths: ["./ams-1.csv", "./ams-2.csv"] },
+    site_with("fra", "2027-01-02,b,4000,sas,,,failed\n"),
+  ]
+  problems = always(
+    () => Watched.is_sound(),
+    () => simulate(only: [], () => scan_sites(sites, event => Watched.apply(event))),
+  )
+  expect problems.is_empty() and Watched.holders() == ["a=S1", "b=S3"]
+}
+
+type Lines = List<Line> where it.size <= 24
+
+// Writes the logs to the disk. The sites aren't listed in the order in which they take turns.
+fn save_logs(written: Logs) -> List<SiteLogs> {
+  [Site.lon, :ams, :fra].map(site => {
+    var paths = List<Path>()
+    for at, text in written.files_of(site) {
+      path: Path = "./{site.name}-{at}.csv"
+      io.save(path, text)
+      paths.push(path)
+    }
+
+    SiteLogs { site: site.name, paths }
+  })
+}
+
+test "for any logs, the pool is sound at every step, and gets their events once and in order" (
+  items: List<StockItem>,
+  lines: Lines,
+) {
+  written = Logs.new(lines)
+  sites = save_logs(written)
+  Watched.restock(model.spares_of(items))
+  problems = always(
+    () => Watched.is_sound(),
+    () => simulate(only: [], () => scan_sites(sites, event => Watched.apply(event))),
+  )
+  expect problems.is_empty() and Watched.events() == written.events()
+}
+
+test "for any logs, a failing disk only cuts short the sites that are reported" (
+  items: List<StockItem>,
+  lines: Lines,
+) {
+  written = Logs.new(lines)
+  sites = save_logs(written)
+  Watched.restock(model.spares_of(items))
+  problems = always(
+    () => Watched.is_sound(),
+    () => simulate(() => scan_sites(sites, event => Watched.apply(event))),
+  )
+
+  applied = Watched.events()
+  for site in Site.all {
+    got = applied.filter(event => event.drive.site == site.name)
+    whole = written.events().filter(event => event.drive.site == site.name)
+    is_reported = problems.any(problem => problem.message.contains("{site.name}-"))
+    expect got == if is_reported { whole.first_items(got.size) } else { whole }
+  }
+
+  expect applied.map(event => (event.date, event.drive.site)).is_sorted()
 }
 
 test "each site's first problem is reported, and holds up no other site" {
