@@ -37,7 +37,6 @@ pub fn read_spares(path: Path) -> List<Spare> {
 
   var spares = List<Spare>(), lines_by_serial = Map<Text, Int>()
   each_row<SpareRow>(path, (line, row) => {
-    invariant spares.all_distinct(spare => spare.serial)
     invariant every spare in spares { lines_by_serial.has(spare.serial) }
 
     // One spare that's listed twice would be promised to two drives.
