@@ -59,19 +59,41 @@ Six million lines from 200 sites, with 5,000 spares, take about 7 seconds and 25
 searches the pool, so that grows to 30 seconds with 10,000 spares and 37,000 drives in need.
 
 ## What's proved, and what's tested
-Proved of the pool, after any sequence of predictions, withdrawals and failures:
-- No spare is reserved for two drives, or for a drive of another capacity or interface.
-- The free and the reserved spares add up to those on hand.
-- A withdrawal releases the drive's spare in the same step, and takes nobody else's.
-- A drive loses its spare only to an actual failure, when no free spare fits. The loser is a
-  prediction, none that holds such a spare is further off, and it's then among the shortfalls.
+**Proved of the pool,** after any sequence of predictions, withdrawals and failures:
+- No spare is reserved for two drives, or for a drive of another capacity or interface. No serial is
+  in the pool twice.
+- The free and the reserved spares add up to those that were read, which never change.
+- A withdrawal releases the drive's spare in the same step, and takes nobody else's. If another
+  drive gets that spare, no drive of its kind that's still waiting is more urgent.
+- Otherwise a drive loses its spare only to an actual failure, when no free spare fits. The loser is
+  a prediction, none that holds such a spare is further off, and it's then uncovered.
 - No drive goes without while a spare that fits is free, and no failed drive goes without while a
   prediction holds one that fits.
+- A free spare comes from the drive's own site if one there fits, and else from the first by name.
 
-It's also proved that the orders count one spare for each shortfall, by site and kind, and that a
-horizon is the first day on which a given rate reaches the limit.
+These proofs are about the events that the pool is given. That it's given each one once, and in
+order, is only tested, and so is the choice between two equally urgent drives.
 
-Only tested: reading the files (including refusing a serial that's listed twice), working out the
-rate, turning lines into predictions and withdrawals, preferring a drive's own site, and the report's
-text. So is the concurrency. Simulated scans check the pool at every step, with tasks reordered and
-disks failing, and the scanners' replies are checked against a sequential model.
+**Proved of a site's readings:** each new failure, each prediction and each end of a need gives an
+event for that drive and date, and nothing else does. A failed drive stays failed until it's removed.
+A reading is refused just when its date goes back, or its drive's capacity or interface has changed.
+A horizon is the first day on which a given rate reaches the limit. Working out that rate, and
+choosing between the two counts' horizons, are only tested.
+
+**Proved of the report's rows:** each drive in need is listed once, as a reservation with its own
+spare or as a shortfall. Each site and kind that's short has one order, for one spare a shortfall.
+No report is written if the scan returns a problem. The rows' order, and turning them and the totals
+into text, are only tested.
+
+**Only tested,** besides those: reading the files and the command line, and the concurrency, which
+includes that the same files give the same report.
+- The whole command is compared with a slow model that shares none of its logic, on generated spares
+  and logs. Those have removals, several logs for a site, and bays that get another kind of drive.
+- Simulated scans of such logs check the pool at every step, with tasks reordered and a sample of the
+  ways that the disk can fail. Every event has to arrive once and in order, unless its site's
+  problem is reported.
+- Concurrent scanners' replies are checked against a sequential model.
+- Scripts run the built program on named pipes, and on a million lines.
+
+The proofs are about calls that return. An overflow or a bad index that the compiler can't rule out
+is checked at run time, and would end the command with 101.
