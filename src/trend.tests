@@ -35,6 +35,15 @@ test "readings that are over a week apart still show a rise" {
   expect horizon_after([(-700_000, 0), (2_900_000, 99)]) is none
 }
 
+test "a quiet gap in the log doesn't hide the rise that follows it" {
+  // That's 75 in the last week, and 25 to go.
+  expect horizon_after([(-364, 0), (1, 0), (2, 25), (3, 50), (4, 75)]) == 3
+}
+
+test "a rise before a gap in the log is forgotten too" {
+  expect horizon_after([(1, 0), (1, 90), (32, 90)]) is none
+}
+
 test "a rise within one day counts as a day's" {
   expect horizon_after([(1, 0), (1, 5), (1, 10)]) == 9
 }
