@@ -65,3 +65,44 @@ test "a trend agrees with a search of the whole history" (changes: List<(Gap, Ga
     expect trend.add(day(today), count, 100) == plain_horizon(history, 100)
   }
 }
+
+table Pause | days: Int {
+  same_day  | 0
+  next_day  | 1
+  weekend   | 3
+  week      | 7
+  over_week | 8
+  month     | 30
+  year      | 365
+}
+
+type Rise = Int where 0 <= it <= 30
+
+// This doesn't work out a rate, so it can't share a mistake in one. Since the count never falls
+// here, each earlier reading puts a bound on what it gained in the last week.
+test "a horizon is neither later nor sooner than the last week's readings allow" (
+  changes: List<(Pause, Rise)>,
+) {
+  var trend = Trend.new(), history = List<(Int, Int)>(), today = 1, count = 0
+  for (pause, rise) in changes {
+    today += pause.days
+    count += rise
+    history.push((today, count))
+    left = trend.add(day(today), count, 100)
+
+    for (then, count_then) in history {
+      gain = count - count_then
+      if today - then <= 7 {
+        // It gained at least this much, so the warning mustn't be missing or late.
+        expect not reaches_100(count, gain, (left else 91) - 1) or left == 0
+      } else if left is some(days) {
+        // It gained at most this much, so that has to be enough.
+        expect reaches_100(count, gain, days)
+      }
+    }
+  }
+}
+
+fn reaches_100(count: Int, weekly_gain: Int, after_days: Int) -> Bool {
+  weekly_gain > 0 and count * 7 + weekly_gain * after_days >= 100 * 7
+}
