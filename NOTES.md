@@ -24,8 +24,9 @@
 7. The same files give the same report, whichever site's log is read fastest.
 
 ## Other rules
-- A count's rate runs from its first reading on the last day that's at least 7 days back, or from
-  its oldest reading if none is. Less than a day counts as a day.
+- A count's rate runs from its first reading 7 days back. If that day has none, the count is taken
+  to have risen evenly between the readings on either side. With less than a week of readings, it
+  runs from the oldest, and less than a day counts as a day.
 - A count that falls is taken to have been reset, and its rate starts again from there.
 - Only a log line withdraws a prediction. One whose drive stops reporting stays, even past its horizon.
 - A failed drive stays failed until it's removed, whatever its later lines say.

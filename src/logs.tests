@@ -101,9 +101,22 @@ pub fn plain_horizon(readings: [(Int, Int)], limit: Int) -> Horizon? {
   }
 
   (today, count) = try history.last()
-  base_day = (history.last_where(reading => today - reading.0 >= 7) else history[0]).0
-  rise = count - (history.first_where(reading => reading.0 == base_day) else history[0]).1
-  days = max(today - base_day, 1)
+
+  // Each step between readings adds the part of its gain that falls in the last week. The rise is
+  // a fraction, `rise / parts`.
+  start = max(today - 7, history[0].0)
+  var rise = 0, parts = 1
+  for at in 1..history.size {
+    (from, to) = (history[at - 1].0, history[at].0)
+    gain = history[at].1 - history[at - 1].1
+    if from >= start {
+      rise += gain * parts
+    } else if to > start {
+      (rise, parts) = (gain * (to - start), to - from)
+    }
+  }
+
+  days = max(today - start, 1) * parts
   for left in 0..=90 {
     if rise > 0 and count * days + rise * left >= limit * days { return left }
   }

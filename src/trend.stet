@@ -6,12 +6,18 @@ const window_days = 7
 
 pub type Count = Int where it >= 0
 pub type Limit = Int where 1 <= it <= 1_000_000
-type Days = Int where 1 <= it <= 4_000_000  // No two dates are further apart.
 
-data Sample { day: time.DayNumber, count: Count }
+// A count gains `rise` every `days`. Both may be scaled up by the days between two readings, to
+// keep them whole, and no two dates are 4,000,000 days apart.
+data Rate { rise: WideCount, days: Days }
+type WideCount = i128 where it >= 0
+type Days = Int where 1 <= it <= window_days * 4_000_000
 
-// `samples` has each day's first count, back to the last day that's at least a window old.
-pub type Trend { samples: Deque<Sample> = Deque(), latest: Count = 0 }
+// A day's first and last counts.
+data Sample { day: time.DayNumber, first: Count, last: Count }
+
+// `samples` goes back to the last day that's at least a window old.
+pub type Trend { samples: Deque<Sample> = Deque() }
 
 pub fn Trend.new() -> Trend { Trend {} }
 
@@ -21,29 +27,45 @@ pub fn Trend.add(edit self, date: time.Date, count: Count, limit: Limit) -> Hori
   today = date.day_number()
 
   // A count only falls when it's reset, and the old counts would then hide a new rise.
-  if count < @latest { @samples.clear() }
-  @latest = count
+  if @samples.last() is some(latest) and count < latest.last { @samples.clear() }
 
-  if @samples.last()?.day != today { @samples.push_back(Sample { day: today, count }) }
-  while @samples.size > 1 and @samples[1].day <= today - window_days { _ = @samples.pop_front() }
-
-  baseline = @samples[0]
-  horizon(count, count - baseline.count, max(today - baseline.day, 1), limit)
-}
-
-// Returns the days until `count` reaches `limit`, if it goes on gaining `rise` every `days`.
-fn horizon(count: Count, rise: Count, days: Days, limit: Limit) -> Horizon? {
-  claim (result is not none) == (rise > 0 and reaches(count, rise, days, limit, max_horizon_days))
-  claim if result is some(left) {
-    reaches(count, rise, days, limit, left)
-      and (left == 0 or not reaches(count, rise, days, limit, left - 1))
+  if @samples.last()?.day == today {
+    @samples[@samples.size - 1].last = count
+  } else {
+    @samples.push_back(Sample { day: today, first: count, last: count })
   }
 
-  if rise == 0 { return none }
-  if count >= limit { return 0 }
-  Horizon.of(((limit - count) * days).ceil_div(rise))
+  while @samples.size > 1 and @samples[1].day <= today - window_days { _ = @samples.pop_front() }
+  horizon(count, @rate(today, count), limit)
 }
 
-spec fn reaches(count: Int, rise: Int, days: Int, limit: Int, after_days: Int) -> Bool {
-  count * days + rise * after_days >= limit * days
+// Returns the rate over the window that ends with today's count, or over as much as there is of it.
+fn Trend.rate(self, today: time.DayNumber, count: Count) -> Rate {
+  start = today - window_days
+  oldest = @samples[0]
+  if oldest.day >= start {
+    return Rate { rise: count - oldest.first, days: max(today - oldest.day, 1) }
+  }
+
+  // The window starts in a gap between readings, so it gets only its share of the gap's rise.
+  next = @samples[1]
+  gap = next.day - oldest.day
+  share = i128(next.first - oldest.last) * (next.day - start)
+  Rate { rise: share + i128(count - next.first) * gap, days: window_days * gap }
+}
+
+// Returns the days until `count` reaches `limit`, if it goes on at this rate.
+fn horizon(count: Count, rate: Rate, limit: Limit) -> Horizon? {
+  claim (result is not none) == (rate.rise > 0 and reaches(count, rate, limit, max_horizon_days))
+  claim if result is some(left) {
+    reaches(count, rate, limit, left) and (left == 0 or not reaches(count, rate, limit, left - 1))
+  }
+
+  if rate.rise == 0 { return none }
+  if count >= limit { return 0 }
+  Horizon.of(((limit - count) * rate.days - 1) / rate.rise + 1)  // This rounds up.
+}
+
+spec fn reaches(count: Int, rate: Rate, limit: Int, after_days: Int) -> Bool {
+  count * rate.days + rate.rise * after_days >= limit * rate.days
 }

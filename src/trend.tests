@@ -44,6 +44,15 @@ test "a rise before a gap in the log is forgotten too" {
   expect horizon_after([(1, 0), (1, 90), (32, 90)]) is none
 }
 
+test "a rise across a gap is spread evenly over it" {
+  // Of the first 40, the last week has 5 days' worth, which is 10. With the next 4 that's 2 a day.
+  expect horizon_after([(1, 0), (21, 40), (23, 44)]) == 28
+}
+
+test "the largest count can follow the longest gap" {
+  expect horizon_after([(-700_000, 0), (2_900_000, 1), (2_900_001, Int.max_value())]) == 0
+}
+
 test "a rise within one day counts as a day's" {
   expect horizon_after([(1, 0), (1, 5), (1, 10)]) == 9
 }
