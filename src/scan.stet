@@ -1,4 +1,5 @@
 // Scans every site's logs at once, with a task for each site and one for the pool's owner.
+import io
 import tasks
 import server/mailbox
 import ./drives { Event, Spare }
@@ -27,6 +28,9 @@ pub fn scan_sites(sites: [SiteLogs], apply: fn(Event) -> Spare?) -> List<BadInpu
 }
 
 fn scan_site(logs: SiteLogs) -> BadInput? {
+  // A call to the owner waits for the other sites, so no reading is left until after one.
+  claim before io.Reader.read_line(_) { mailbox.call never called }
+
   var fleet = Fleet.new(logs.site)
   for path in logs.paths {
     inputs.each_reading(path, (line, reading) => {
