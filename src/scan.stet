@@ -31,11 +31,19 @@ fn scan_site(logs: SiteLogs) -> BadInput? {
   // A call to the owner waits for the other sites, so no reading is left until after one.
   claim before io.Reader.read_line(_) { mailbox.call never called }
 
+  var events = List<Event>()
+  problem = read_site(logs, edit events)
+  for event in take events { _ = owner.report(event) }
+  problem
+}
+
+// Adds the site's events to `events`, as far as its first problem.
+fn read_site(logs: SiteLogs, edit events: List<Event>) -> BadInput? {
   var fleet = Fleet.new(logs.site)
   for path in logs.paths {
     inputs.each_reading(path, (line, reading) => {
       event = fleet.observe(reading) catch e { fail inputs.bad_line(path, line, e.message) }
-      if event is some(found) { _ = owner.report(found) }
+      if event is some(found) { events.push(found) }
     }) catch BadInput(problem) {
       return problem
     }
