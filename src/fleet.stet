@@ -33,7 +33,11 @@ pub fn Fleet.observe(edit self, reading: Reading) -> Event? {
     == (((old @last_date) is some(last) and reading.date < last)
       or ((old @drives).get(reading.drive) is some(known) and known.kind != reading.kind))
 
+  // The next reading is checked against this one, even if the drive is healthy.
   claim if succeeds { @last_date == reading.date }
+  claim if succeeds and reading.health is not :removed {
+    @drives.get(reading.drive)?.kind == reading.kind
+  }
 
   // A drive has failed from the line that says so until it's removed, and then it needs nothing.
   claim if succeeds {
