@@ -11,6 +11,17 @@
   guesses that no real drive data backs. A count that's high but no longer rising predicts nothing.
 - **What happens once a failed drive is swapped?** SPEC.md doesn't say. The list of spares is taken
   to be what's on the shelf now, and a drive needs a spare until its log says that it was removed.
+- **How is a log tied to its site?** By its file's name, up to the last dot. So `ams/health.csv` and
+  `fra/health.csv` are one site's, as are `us.east` and `us.west`, and if the dates allow it, two
+  failed drives with one name count as one. A rotated `ams.csv.1` is another site's, so its drives
+  count twice. A `site` column would settle it.
+- **Should a last line with no line ending be refused?** CSV allows one, so it's read. But if a log
+  is still being written and its last column is a count, 80 can be read as 8, which passes for a
+  reset and withdraws the prediction. With `status` last, such a line is refused.
+- **Should a prediction lapse?** Only a log line withdraws one. A drive that stopped reporting a year
+  ago keeps its spare, and since it's overdue, a failure takes other predictions' spares first.
+- **Is every fall in a count a reset?** It's taken to be, and the rate starts again from there. So a
+  drive whose errors go 50, 90, 89 loses its prediction until they rise again.
 
 ## Rules that must always hold
 1. No spare is promised to two drives.
@@ -22,13 +33,12 @@
 6. No drive goes without while a spare that fits is free, and no failed drive goes without while a
    prediction holds one that fits.
 7. The same files give the same report, whichever site's log is read fastest.
+8. A slow site doesn't hold up the reading of another's logs.
 
 ## Other rules
 - A count's rate runs from its first reading 7 days back. If that day has none, the count is taken
   to have risen evenly between the readings on either side. With less than a week of readings, it
   runs from the oldest, and less than a day counts as a day.
-- A count that falls is taken to have been reset, and its rate starts again from there.
-- Only a log line withdraws a prediction. One whose drive stops reporting stays, even past its horizon.
 - A failed drive stays failed until it's removed, whatever its later lines say.
 - A drive is known by its site and name. The name can be used again after a removal, and until
   then a change of capacity or interface is an error.

@@ -55,8 +55,9 @@ The exit code is 0 for a report, even one with shortfalls, 1 for a file that's u
   the earliest due.
 - **The sites' lines count in order of date,** so the same files always give the same report.
 
-Six million lines from 200 sites, with 5,000 spares, take about 7 seconds and 250 MB. Finding a spare
-searches the pool, so that grows to 30 seconds with 10,000 spares and 37,000 drives in need.
+Six million lines from 200 sites, with 5,000 spares, take about 4 seconds and 290 MB. With 10,000
+spares and 41,000 drives in need, that grows to 24 seconds and 490 MB. Finding a spare searches the
+pool, and each line that predicts a failure is kept in memory until the pool has had it.
 
 ## What's proved, and what's tested
 **Proved of the pool,** after any sequence of predictions, withdrawals and failures:
@@ -77,8 +78,11 @@ order, is only tested, and so is the choice between two equally urgent drives.
 **Proved of a site's readings:** each new failure, each prediction and each end of a need gives an
 event for that drive and date, and nothing else does. A failed drive stays failed until it's removed.
 A reading is refused just when its date goes back, or its drive's capacity or interface has changed.
-A horizon is the first day on which a given rate reaches the limit. Working out that rate, and
-choosing between the two counts' horizons, are only tested.
+A horizon is the first day on which a given rate reaches the limit. That a drive's counts lead to
+the right rate, and so whether it's predicted to fail and when, is only tested.
+
+**Proved of a site's scan:** it does all its reading before it waits for the pool's owner, and so for
+the other sites.
 
 **Proved of the report's rows:** each drive in need is listed once, as a reservation with its own
 spare or as a shortfall. Each site and kind that's short has one order, for one spare a shortfall.
