@@ -81,8 +81,8 @@ A reading is refused just when its date goes back, or its drive's capacity or in
 A horizon is the first day on which a given rate reaches the limit. That a drive's counts lead to
 the right rate, and so whether it's predicted to fail and when, is only tested.
 
-**Proved of a site's scan:** it does all its reading before it waits for the pool's owner, and so for
-the other sites.
+**Proved of a site's scan:** it does all its reading before it first calls the pool's owner, which is
+where sites wait for each other.
 
 **Proved of the report's rows:** each drive in need is listed once, as a reservation with its own
 spare or as a shortfall. Each site and kind that's short has one order, for one spare a shortfall.
