@@ -1,16 +1,7 @@
 # Notes
 
 ## Open questions
-- **May a spare go to another site?** SPEC.md sorts the pool by site, but says that a spare has to
-  match only in capacity and interface. So it may. A free spare at the drive's own site comes first.
-- **Should a near prediction take the spare of a far one?** SPEC.md lets only an actual failure take
-  a spare, so it doesn't. A drive that's due in 2 days can be uncovered while one that's due in 80
-  keeps the spare that it got earlier.
-- **When is a failure predicted?** SPEC.md gives no formula. Here, it's when a count is rising fast
-  enough to reach its limit within 90 days. The limits, 100 errors and 200 reallocated sectors, are
-  guesses that no real drive data backs. A count that's high but no longer rising predicts nothing.
-- **What happens once a failed drive is swapped?** SPEC.md doesn't say. The list of spares is taken
-  to be what's on the shelf now, and a drive needs a spare until its log says that it was removed.
+- **Should a count that's high but no longer rising predict a failure?** It predicts nothing.
 - **How is a log tied to its site?** By its file's name, up to the last dot. So `ams/health.csv` and
   `fra/health.csv` are one site's, as are `us.east` and `us.west`, and if the dates allow it, two
   failed drives with one name count as one. A rotated `ams.csv.1` is another site's, so its drives
@@ -18,10 +9,6 @@
 - **Should a last line with no line ending be refused?** CSV allows one, so it's read. But if a log
   is still being written and its last column is a count, 80 can be read as 8, which passes for a
   reset and withdraws the prediction. With `status` last, such a line is refused.
-- **Should a prediction lapse?** Only a log line withdraws one. A drive that stopped reporting a year
-  ago keeps its spare, and since it's overdue, a failure takes other predictions' spares first.
-- **Is every fall in a count a reset?** It's taken to be, and the rate starts again from there. So a
-  drive whose errors go 50, 90, 89 loses its prediction until they rise again.
 
 ## Rules that must always hold
 1. No spare is promised to two drives.
@@ -36,10 +23,17 @@
 8. A slow site doesn't hold up the reading of another's logs.
 
 ## Other rules
+- A spare may go to another site.
+- Only an actual failure takes a reserved spare. A drive that's due in 2 days can be uncovered while
+  one that's due in 80 keeps the spare that it got earlier.
+- The limits are 100 errors and 200 reallocated sectors, within 90 days.
+- A prediction never lapses, since a silent drive may be a dead one. Only a log line withdraws it.
+- Every fall in a count is a reset, and the rate starts again from there. So a drive whose errors go
+  50, 90, 89 loses its prediction until they rise again.
 - A count's rate runs from its first reading 7 days back. If that day has none, the count is taken
   to have risen evenly between the readings on either side. With less than a week of readings, it
   runs from the oldest, and less than a day counts as a day.
-- A failed drive stays failed until it's removed, whatever its later lines say.
+- A failed drive stays failed, and needs a spare, until it's removed, whatever its later lines say.
 - A drive is known by its site and name. The name can be used again after a removal, and until
   then a change of capacity or interface is an error.
 - On the same date, sites take turns in order of name, each with all of that day's lines.

@@ -33,6 +33,9 @@ The first file lists the spares on hand, and the rest are logs. All are CSV with
     site,serial,capacity_gb,interface
     ams,SP-101,4000,sata
 
+Take a spare off this list once you've fitted it. A failed drive needs a spare until its log says
+that it was removed, and a spare that's still listed then is offered to another drive.
+
 A log is named after its site, as in `ams.csv`, and its lines are in order of date. A site can have
 several, such as `december/ams.csv january/ams.csv`, given oldest first.
 
