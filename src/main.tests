@@ -122,3 +122,90 @@ test "the command agrees with a plain model, from the logs to the report" (
     expect run.stdout.lines().map(line => line.words().list().join(" ")) == plain.report()
   })
 }
+
+const one_spare = "site,serial,capacity_gb,interface\nams,A1,4000,sata\n"
+const two_spares = one_spare + "fra,F1,4000,sata\n"
+
+fn run_with(files: [(Str, [u8])], arguments: Str) -> CommandResult {
+  var run = CommandResult {}
+  scenarios.run(main, autostart: false, files: files, () => { run = run_command(arguments) })
+  run
+}
+
+const failure_log = log_header + "2027-01-06,bay-1,4000,sata,,,failed\n"
+
+const logs_with_one_name: List<(Str, [u8])> = [
+  ("spares.csv", two_spares),
+  ("ams/health.csv", failure_log),
+  ("fra/health.csv", failure_log),
+]
+
+test "logs with one file name are two sites' if they're named so" with scenarios {
+  expect run_with(logs_with_one_name, "spares.csv ams=ams/health.csv fra=fra/health.csv")
+    == CommandResult {
+      stdout: """
+        Reservations:
+        SITE  DRIVE  GB    INTERFACE  STATUS                SPARE  FROM
+        ams   bay-1  4000  sata       failed on 2027-01-06  A1     ams
+        fra   bay-1  4000  sata       failed on 2027-01-06  F1     fra
+
+        Shortfalls (uncovered drives): none
+
+        To order: none
+
+        Spares: 2 on hand, 2 reserved, 0 free
+
+        """,
+    }
+}
+
+test "logs with one file name and one date don't pass for one site's" with scenarios {
+  expect run_with(logs_with_one_name, "spares.csv ams/health.csv fra/health.csv") == CommandResult {
+    exit_code: 1,
+    stderr: "spare-pool: fra/health.csv:2: this log doesn't begin after the earlier logs of site "
+      + "health. Give each log as SITE=PATH, oldest first\n",
+  }
+}
+
+const rotated_logs: List<(Str, [u8])> = [
+  ("spares.csv", two_spares),
+  (
+    "ams.csv.1",
+    log_header + "2027-01-04,bay-1,4000,sata,10,0,ok\n2027-01-05,bay-1,4000,sata,20,0,ok\n",
+  ),
+  (
+    "ams.csv",
+    log_header + "2027-01-05,bay-1,4000,sata,25,0,ok\n2027-01-06,bay-1,4000,sata,40,0,ok\n",
+  ),
+  ("month=12/fra.csv", log_header + "2026-12-31,bay-1,4000,sata,0,100,ok\n"),
+  ("month=01/fra.csv", log_header + "2027-01-01,bay-1,4000,sata,0,105,ok\n"),
+]
+
+test "a rotated log doesn't pass for another site's" with scenarios {
+  expect run_with(rotated_logs, "spares.csv ams.csv.1 ams.csv") == CommandResult {
+    exit_code: 2,
+    stderr: "spare-pool: ams.csv.1 isn't called SITE.csv, so give it as SITE=PATH (see --help)\n",
+  }
+}
+
+test "a named log may begin on the date that the one before ended" with scenarios {
+  expect run_with(
+    rotated_logs,
+    "spares.csv ams=ams.csv.1 ams=ams.csv ./month=12/fra.csv ./month=01/fra.csv",
+  )
+    == CommandResult {
+      stdout: """
+        Reservations:
+        SITE  DRIVE  GB    INTERFACE  STATUS                             SPARE  FROM
+        ams   bay-1  4000  sata       predicted 4 days from 2027-01-06   A1     ams
+        fra   bay-1  4000  sata       predicted 19 days from 2027-01-01  F1     fra
+
+        Shortfalls (uncovered drives): none
+
+        To order: none
+
+        Spares: 2 on hand, 2 reserved, 0 free
+
+        """,
+    }
+}
