@@ -1,7 +1,8 @@
 // These tests run the real main on a simulated machine.
 import server/scenarios { CommandResult, run_command, start_command, write_file }
 import ./logs { Line, log_header }
-import ./model { Model, Site, StockItem }
+import ./model { Few, Model, Site, StockItem }
+import ./samples { day }
 
 const sample_spares: [u8] = embed "../sample/spares.csv"
 const sample_logs = embed "../sample/logs/"
@@ -208,4 +209,62 @@ test "a named log may begin on the date that the one before ended" with scenario
 
         """,
     }
+}
+
+// The ways to give a log. A named one's file says nothing of its site, or the wrong thing.
+table Form       | is_named: Bool {
+  plain          | false
+  plain_capitals | false
+  rotated        | false
+  shared_name    | true
+  wrong_name     | true
+}
+
+// A log that says that bay-1 failed, or that has only a header.
+data GivenLog { site: Site, form: Form, failed_on: Few? }
+type GivenLogs = List<GivenLog> where 1 <= it.size <= 5
+
+fn GivenLog.path(self, at: Int) -> Text {
+  match @form {
+    :plain => "{at}/{@site.name}.csv"
+    :plain_capitals => "logs/part={at}/{@site.name}.CSV"
+    :rotated => "{at}/{@site.name}.csv.1"
+    :shared_name => "{at}/health.csv"
+    :wrong_name => "part={at}/lon.csv"
+  }
+}
+
+// Whether it's safe to take this log as going on from an earlier one.
+fn GivenLog.can_follow(self, earlier: GivenLog) -> Bool {
+  (some(begins), some(ended)) = (@failed_on, earlier.failed_on) else return true
+  @site != earlier.site or begins > ended or (begins == ended and @form.is_named)
+}
+
+test "however logs are given, each site's failed drive is listed once, or they're refused" (
+  given: GivenLogs,
+) with scenarios {
+  scenarios.run(main, autostart: false, () => {
+    write_file("spares.csv", one_spare)
+    var command = "spares.csv", is_in_order = true
+    for at, log in given {
+      line = log.failed_on.map(on => "{day(on)},bay-1,4000,sata,,,failed\n") else ""
+      write_file(log.path(at), log_header + line)
+      command.add(
+        if log.form.is_named { " {log.site.name}={log.path(at)}" } else { " {log.path(at)}" }
+      )
+      if not given[..at].all(earlier => log.can_follow(earlier)) { is_in_order = false }
+    }
+
+    run = run_command(command)
+    listed = run.stdout.lines().filter(line => line.contains("bay-1")).map(line => line.cut(' ').0)
+    if given.any(log => log.form is :rotated) {
+      expect run.exit_code == 2 and run.stdout.is_empty()
+    } else if not is_in_order {
+      expect run.exit_code == 1 and run.stdout.is_empty()
+    } else {
+      failing =
+        Site.all.filter(site => given.any(log => log.site == site and log.failed_on is not none))
+      expect run.exit_code == 0 and listed.sorted() == failing.map(site => site.name)
+    }
+  })
 }
