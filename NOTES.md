@@ -2,10 +2,6 @@
 
 ## Open questions
 - **Should a count that's high but no longer rising predict a failure?** It predicts nothing.
-- **How is a log tied to its site?** By its file's name, up to the last dot. So `ams/health.csv` and
-  `fra/health.csv` are one site's, as are `us.east` and `us.west`, and if the dates allow it, two
-  failed drives with one name count as one. A rotated `ams.csv.1` is another site's, so its drives
-  count twice. A `site` column would settle it.
 - **Should a last line with no line ending be refused?** CSV allows one, so it's read. But if a log
   is still being written and its last column is a count, 80 can be read as 8, which passes for a
   reset and withdraws the prediction. With `status` last, such a line is refused.
@@ -21,6 +17,7 @@
    prediction holds one that fits.
 7. The same files give the same report, whichever site's log is read fastest.
 8. A slow site doesn't hold up the reading of another's logs.
+9. Logs that are named as different sites never share a drive.
 
 ## Other rules
 - A spare may go to another site.

@@ -36,14 +36,25 @@ The first file lists the spares on hand, and the rest are logs. All are CSV with
 Take a spare off this list once you've fitted it. A failed drive needs a spare until its log says
 that it was removed, and a spare that's still listed then is offered to another drive.
 
-A log is named after its site, as in `ams.csv`, and its lines are in order of date. A site can have
-several, such as `december/ams.csv january/ams.csv`, given oldest first.
+A log's lines are in order of date.
 
     date,drive,capacity_gb,interface,errors,reallocated,status
     2027-01-02,bay-1,4000,sata,10,0,ok
 
 `errors` and `reallocated` are the drive's running totals. `status` is `ok`, `failed`, or `removed`
 once the drive is out of service and needs no spare. Only an `ok` line needs the two counts.
+
+There are two ways to say which site a log belongs to:
+- **`SITE=PATH`,** as in `ams=ams/health.csv`, whatever the file is called. An argument has this form
+  if it has an `=` before any `/`, and is split at its first `=`. So `./a=b.csv` is a plain path.
+- **A plain path,** whose file has to be called `SITE.csv`, with `.csv` in any case.
+
+A site can have several logs, in either form, given oldest first: `december/ams.csv january/ams.csv`,
+or `ams=ams.csv.1 ams=ams.csv`. One that's given by a plain path has to begin on a later date than
+any line of the site's earlier logs. A named one may begin on the date that the one before ended.
+
+That leaves one limit. Two sites' logs with one file name, where the second begins after the first
+ends, pass for one site's unless they're named.
 
 The exit code is 0 for a report, even one with shortfalls, 1 for a file that's unreadable or invalid,
 2 for a wrong command line and 3 if the report couldn't be written. Bad input gives no report.

@@ -18,7 +18,11 @@ pub table Contradiction | message: Str {
 type Stage = healthy | predicted | failed
 type History { kind: Kind, errors: Trend, reallocated: Trend, stage: Stage = :healthy }
 
-pub type Fleet { site: Text, drives: Map<Text, History> = Map(), last_date: time.Date? = none }
+pub type Fleet {
+  site: Text,
+  drives: Map<Text, History> = Map(),
+  pub readonly last_date: time.Date? = none,
+}
 
 pub fn Fleet.new(site: Str) -> Fleet { Fleet { site } }
 

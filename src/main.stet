@@ -3,34 +3,68 @@
 // Exits with 1 if an input is bad, 2 if the command line is, and 3 if the report was lost.
 import cli
 import io
+import settings
 import system
 import ./inputs { BadInput }
 import ./pool { Pool }
 import ./report
-import ./scan { SiteLogs }
+import ./scan { SiteLog, SiteLogs }
 
 // Reserves spare drives against the failures that the sites' health logs predict.
 data Options {
   spares: cli.File,  // the spares on hand, as CSV: site,serial,capacity_gb,interface
-  logs: Logs,        // SITE.csv, as CSV: date,drive,capacity_gb,interface,errors,reallocated,status
+  // SITE=PATH, or the path of a file called SITE.csv. Give a site's logs oldest first.
+  // Each is CSV: date,drive,capacity_gb,interface,errors,reallocated,status
+  logs: Logs,
 }
 
 type Logs = List<cli.File> where it.size > 0
 
 Options is cli.Cli { spares as "SPARES", logs as "LOG" }
 
-// A log belongs to the site that it's named after, so logs/ams.csv is one of ams's.
-fn site_of(path: Str) -> Str {
-  name = path.cut_last('/').1 else path
-  stem = name.cut_last('.').0
-  if stem.is_empty() { name } else { stem }
+// Splits SITE=PATH. Returns none for a plain path, which has no = before its first /.
+fn split_named(argument: Str) -> (Str, Str)? {
+  (site, path) = argument.cut('=')
+  if site.has('/') { return none }
+  (site, try path)
 }
 
-fn group_by_site(logs: [cli.File]) -> List<SiteLogs> {
+// A plain path's log belongs to the site that it's named after, so logs/ams.csv is one of ams's.
+fn site_of(path: Str) -> Str? {
+  name = path.cut_last('/').1 else path
+  (site, some(extension)) = name.cut_last('.') else return none
+  if site.is_empty() or not extension.equals_no_case_ascii("csv") { return none }
+  site
+}
+
+// Returns the log that an argument gives, with its site.
+fn log_of(argument: cli.File) -> (Text, SiteLog) {
+  if split_named(argument.text()) is some((site, path_text)) {
+    if site.is_empty() { fail wrong_log(argument, "has no SITE before its =") }
+    path = Path.read(path_text) else fail wrong_log(argument, "has no PATH after its =")
+    return (site, SiteLog { path, is_named: true })
+  }
+
+  site = site_of(argument.text())
+    else fail wrong_log(argument, "isn't called SITE.csv, so give it as SITE=PATH")
+  (site, SiteLog { path: argument.path(), is_named: false })
+}
+
+fn wrong_log(argument: cli.File, reason: Str) -> cli.Error {
+  cli.invalid("spare-pool", system.unquoted_line("{argument.text()} {reason}"))
+}
+
+// The limits' `args` only allows a path that's a whole argument. So the logs are read as a config,
+// which allows each PATH of a SITE=PATH too, and no other file.
+fn given_sites() -> List<SiteLogs> {
+  settings.load(() => group_by_site(cli.given<Options>().logs))
+}
+
+fn group_by_site(arguments: [cli.File]) -> List<SiteLogs> {
   var sites = Map<Text, SiteLogs>()
-  for log in logs {
-    site = site_of(log.text())
-    sites.get_or_insert(site, SiteLogs { site, paths: [] }).paths.push(log.path())
+  for argument in arguments {
+    (site, log) = log_of(argument)
+    sites.get_or_insert(site, SiteLogs { site, logs: [] }).logs.push(log)
   }
 
   sites.values()
@@ -47,8 +81,9 @@ fn main() -> u8 {
   }
 
   options = cli.read<Options>("spare-pool") catch e { return cli.report(e) }
+  sites = given_sites() catch e { return cli.report(e) }
   var spares = Pool.new(inputs.read_spares(options.spares.path()) catch e { return complain(e) })
-  problems = scan.scan_sites(group_by_site(options.logs), event => spares.apply(event))
+  problems = scan.scan_sites(sites, event => spares.apply(event))
 
   // A report without one site's drives would promise their spares to others.
   if not problems.is_empty() {

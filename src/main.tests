@@ -19,9 +19,21 @@ fn with_sample(scene: fn()) {
 
 test site_of {
   "ams.csv"          => "ams"
-  "logs.old/ams"     => "ams"
+  "logs/Ams.CsV"     => "Ams"
   "/var/us.east.csv" => "us.east"
-  ".csv"             => ".csv"
+  "./a=b.csv"        => "a=b"
+  "logs.csv/ams"     => none
+  "ams.csv.1"        => none
+  "logs/.csv"        => none
+  "csv"              => none
+}
+
+test split_named {
+  "ams=health.csv"     => ("ams", "health.csv")
+  "ams=month=12/a.csv" => ("ams", "month=12/a.csv")
+  "month=12/a.csv"     => ("month", "12/a.csv")
+  "./a=b.csv"          => none
+  "ams.csv"            => none
 }
 
 test "the sample has a prediction, a withdrawal and a failure that takes a spare" with scenarios {
@@ -34,9 +46,15 @@ test "a site's logs are read as one, in the order given" with scenarios {
   with_sample(() => {
     write_file("later/fra.csv", log_header + "2027-01-11,bay-1,4000,sata,0,20,ok\n")
     expect run_command("{sample_command} later/fra.csv").stdout.contains("To order: none")
-    expect run_command("spares.csv later/fra.csv fra.csv") == CommandResult {
+    expect run_command("spares.csv later/fra.csv fra=fra.csv") == CommandResult {
       exit_code: 1,
       stderr: "spare-pool: fra.csv:2: the date is earlier than the one before it\n",
+    }
+
+    expect run_command("spares.csv later/fra.csv fra.csv") == CommandResult {
+      exit_code: 1,
+      stderr: "spare-pool: fra.csv:2: this log doesn't begin after the earlier logs of site fra. "
+        + "Give each log as SITE=PATH, oldest first\n",
     }
   })
 }
@@ -90,6 +108,22 @@ test "at least one log is needed" with scenarios {
   with_sample(() => { expect run_command("spares.csv").exit_code == 2 })
 }
 
+test "SITE=PATH needs both its parts, and the help shows it" with scenarios {
+  with_sample(() => {
+    expect run_command("spares.csv =ams.csv") == CommandResult {
+      exit_code: 2,
+      stderr: "spare-pool: =ams.csv has no SITE before its = (see --help)\n",
+    }
+
+    expect run_command("gone.csv ams=") == CommandResult {
+      exit_code: 2,
+      stderr: "spare-pool: ams= has no PATH after its = (see --help)\n",
+    }
+
+    expect run_command("--help").stdout.contains("SITE=PATH")
+  })
+}
+
 test "a report that nobody reads ends with 3" with scenarios {
   with_sample(() => {
     process = start_command(sample_command)
@@ -112,9 +146,15 @@ test "the command agrees with a plain model, from the logs to the report" (
     write_file("spares.csv", "site,serial,capacity_gb,interface\n" + rows.join(""))
     var command = "spares.csv"
     for site in [Site.lon, :ams, :fra] {
-      for at, text in written.files_of(site) {
-        write_file("part{at}/{site.name}.csv", text)
-        command.add(" part{at}/{site.name}.csv")
+      files = written.files_of(site)
+      for at, text in files {
+        path = "part{at}/{site.name}.csv"
+        write_file(path, text)
+
+        // A log has to be named if an earlier one has the date that it begins on.
+        begins = text.lines()[1].cut(',').0
+        overlaps = files[..at].any(earlier => earlier.contains(begins))
+        command.add(if overlaps { " {site.name}={path}" } else { " {path}" })
       }
     }
 

@@ -7,8 +7,11 @@ import ./fleet { Fleet }
 import ./inputs { BadInput }
 import ./owner { Inbox }
 
+// A log is named if the user said which site's it is. Otherwise only its file's name says so.
+pub data SiteLog { path: Path, is_named: Bool }
+
 // A site's logs, oldest first.
-pub data SiteLogs { site: Text, paths: List<Path> }
+pub data SiteLogs { site: Text, logs: List<SiteLog> }
 
 // Has the owner pass every event to `apply`. Returns the first problem of each site that has one,
 // and then that site's events are incomplete.
@@ -17,8 +20,8 @@ pub fn scan_sites(sites: [SiteLogs], apply: fn(Event) -> Spare?) -> List<BadInpu
     // The tasks mustn't be limited in number, since the owner waits to hear from all of them.
     (_, problems) = tasks.all(
       () => owner.serve(sites.size, apply),
-      () => tasks.map(sites, logs => {
-        problem = scan_site(logs)
+      () => tasks.map(sites, site => {
+        problem = scan_site(site)
         owner.finish()
         problem
       }),
@@ -27,21 +30,29 @@ pub fn scan_sites(sites: [SiteLogs], apply: fn(Event) -> Spare?) -> List<BadInpu
   }
 }
 
-fn scan_site(logs: SiteLogs) -> BadInput? {
+fn scan_site(site: SiteLogs) -> BadInput? {
   // A call to the owner waits for the other sites, so no reading is left until after one.
   claim before io.Reader.read_line(_) { mailbox.call never called }
 
   var events = List<Event>()
-  problem = read_site(logs, edit events)
+  problem = read_site(site, edit events)
   for event in take events { _ = owner.report(event) }
   problem
 }
 
 // Adds the site's events to `events`, as far as its first problem.
-fn read_site(logs: SiteLogs, edit events: List<Event>) -> BadInput? {
-  var fleet = Fleet.new(logs.site)
-  for path in logs.paths {
+fn read_site(given: SiteLogs, edit events: List<Event>) -> BadInput? {
+  SiteLogs { site, logs } = given
+  var fleet = Fleet.new(site)
+  for SiteLog { path, is_named } in logs {
+    // Logs that only share a file name, and that overlap in time, may well be two sites'.
+    var must_follow = if is_named { none } else { copy fleet.last_date }
     inputs.each_reading(path, (line, reading) => {
+      if must_follow.take() is some(ended) and reading.date <= ended {
+        reason = "this log doesn't begin after the earlier logs of site {site}"
+        fail inputs.bad_line(path, line, "{reason}. Give each log as SITE=PATH, oldest first")
+      }
+
       event = fleet.observe(reading) catch e { fail inputs.bad_line(path, line, e.message) }
       if event is some(found) { events.push(found) }
     }) catch BadInput(problem) {

@@ -52,10 +52,14 @@ fn WatchedPool.holders(self) -> List<Text> {
 
 with Watched = WatchedPool.new(stock), Fs, Disk, FileInfo, FileControl = FakeDisk.new()
 
+fn named(site: Str, paths: [Path]) -> SiteLogs {
+  SiteLogs { site, logs: paths.map(path => SiteLog { path, is_named: true }) }
+}
+
 fn site_with(site: Str, lines: Str) -> SiteLogs {
   path: Path = "./{site}.csv"
   io.save(path, log_header + lines)
-  SiteLogs { site, paths: [path] }
+  named(site, [path])
 }
 
 // Drives a and b get the two SATA spares, and d waits. Then c fails and takes b's, and a's
@@ -116,7 +120,7 @@ test "a removal in a site's second log releases a failed drive's spare to anothe
     log_header + "2027-01-03,a,4000,sas,,,removed\n2027-01-03,a,4000,sata,,,failed\n",
   )
   sites = [
-    SiteLogs { site: "ams", paths: ["./ams-1.csv", "./ams-2.csv"] },
+    named("ams", ["./ams-1.csv", "./ams-2.csv"]),
     site_with("fra", "2027-01-02,b,4000,sas,,,failed\n"),
   ]
   problems = always(
@@ -138,7 +142,7 @@ fn save_logs(written: Logs) -> List<SiteLogs> {
       paths.push(path)
     }
 
-    SiteLogs { site: site.name, paths }
+    named(site.name, paths)
   })
 }
 
@@ -182,7 +186,7 @@ test "for any logs, a failing disk only cuts short the sites that are reported" 
 test "each site's first problem is reported, and holds up no other site" {
   sites = [
     site_with("ams", "2027-01-02,a,4000,sata,,,failed\n2027-01-01,b,4000,sata,,,failed\nx"),
-    SiteLogs { site: "fra", paths: ["fra.csv"] },
+    named("fra", ["fra.csv"]),
     site_with("lon", "2027-01-05,e,4000,sas,,,failed"),
   ]
   problems = simulate(only: [], () => scan_sites(sites, event => Watched.apply(event)))

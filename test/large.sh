@@ -35,3 +35,6 @@ check shortfalls "$(rows_of Shortfalls | count)" 4000
 check 'spares to order' "$(rows_of 'To order' | awk '{ n += $4 } END { print n }')" 4000
 
 "$PROGRAM" spares.csv $(ls -r logs/*.csv) | cmp - report
+
+# A named log's path isn't a whole argument, so the program's limits allow it in another way.
+"$PROGRAM" spares.csv $(ls logs | sed 's|\(.*\)\.csv|\1=logs/&|') | cmp - report
