@@ -308,3 +308,41 @@ test "however logs are given, each site's failed drive is listed once, or they'r
     }
   })
 }
+
+test "a count that's half written doesn't withdraw a prediction" with scenarios {
+  log = """
+    date,drive,capacity_gb,interface,status,reallocated,errors
+    2027-01-04,bay-1,4000,sata,ok,0,60
+    2027-01-05,bay-1,4000,sata,ok,0,70
+    2027-01-06,bay-1,4000,sata,ok,0,8
+    """
+  expect run_with([("spares.csv", one_spare), ("ams.csv", log)], "spares.csv ams.csv")
+    == CommandResult {
+      exit_code: 1,
+      stderr: "spare-pool: ams.csv:4: the last line has no line ending, so it may be cut short\n",
+    }
+}
+
+test "the spares need no last line ending, and nor does a log that ends in its status"
+    with scenarios {
+  log = log_header + """
+    2027-01-04,bay-1,4000,sata,60,0,ok
+    2027-01-05,bay-1,4000,sata,70,0,ok
+    2027-01-06,bay-1,4000,sata,80,0,ok
+    """
+  expect run_with([("spares.csv", one_spare.trim_end()), ("ams.csv", log)], "spares.csv ams.csv")
+    == CommandResult {
+      stdout: """
+        Reservations:
+        SITE  DRIVE  GB    INTERFACE  STATUS                            SPARE  FROM
+        ams   bay-1  4000  sata       predicted 2 days from 2027-01-06  A1     ams
+
+        Shortfalls (uncovered drives): none
+
+        To order: none
+
+        Spares: 1 on hand, 1 reserved, 0 free
+
+        """,
+    }
+}
