@@ -72,3 +72,53 @@ test "an unknown status is refused, with the choices" {
   expect complaint_about("2027-01-01,a,4000,sata,3,1,dead")
     == "ams.csv:2: status: must be one of the allowed values (ok, failed, removed)"
 }
+
+type Column = date | drive | capacity_gb | interface | errors | reallocated | status | note
+type Healths = List<Health> where it.size <= 3
+
+fn Column.cell(self, health: Health) -> Text {
+  match self {
+    :date => "2027-01-01"
+    :drive => "bay-12"
+    :capacity_gb => "4000"
+    :interface => "sata"
+    :errors => if health is :working(errors, _) { "{errors}" } else { "" }
+    :reallocated => if health is :working(_, reallocated) { "{reallocated}" } else { "" }
+    :status => match health {
+      :working(_, _) => "ok"
+      :failed => "failed"
+      :removed => "removed"
+    }
+    :note => "\"two\nlines\""
+  }
+}
+
+test "wherever a log is cut after its header, it gives whole readings or is refused" (
+  last: Column,
+  healths: Healths,
+  has_crlf: Bool,
+) {
+  columns = Column.all.filter(column => column != last) + [last]
+  ending = if has_crlf { "\r\n" } else { "\n" }
+  whole = healths.map(health => Reading { date: day(1), drive: "bay-12", kind: sata, health })
+
+  // These are the sizes at which the log is sure to be whole, each with its number of readings.
+  var text = columns.map(column => column.name).join(", ")
+  header_size = text.size
+  text.add(ending)
+  var whole_at = Map.of_pairs([(header_size, 0), (text.size, 0)])
+  for at, health in healths {
+    text.add(columns.map(column => column.cell(health)).join(","))
+    if last is :status { whole_at[text.size] = at + 1 }
+    text.add(ending)
+    whole_at[text.size] = at + 1
+  }
+
+  for size in header_size..=text.size {
+    if whole_at.get(size) is some(count) {
+      expect readings_in(text[..size]) == whole[..count]
+    } else {
+      expect readings_in(text[..size]) fails BadInput { .. }
+    }
+  }
+}
