@@ -2,9 +2,6 @@
 
 ## Open questions
 - **Should a count that's high but no longer rising predict a failure?** It predicts nothing.
-- **Should a last line with no line ending be refused?** CSV allows one, so it's read. But if a log
-  is still being written and its last column is a count, 80 can be read as 8, which passes for a
-  reset and withdraws the prediction. With `status` last, such a line is refused.
 
 ## Rules that must always hold
 1. No spare is promised to two drives.
@@ -18,6 +15,7 @@
 7. The same files give the same report, whichever site's log is read fastest.
 8. A slow site doesn't hold up the reading of another's logs.
 9. Logs that are named as different sites never share a drive.
+10. No report rests on a count that was cut short.
 
 ## Other rules
 - A spare may go to another site.

@@ -44,6 +44,9 @@ A log's lines are in order of date.
 `errors` and `reallocated` are the drive's running totals. `status` is `ok`, `failed`, or `removed`
 once the drive is out of service and needs no spare. Only an `ok` line needs the two counts.
 
+A log whose last reading has no line ending is refused, since it may be half written. The exception
+is one whose last column is `status`, where a cut can't pass for a whole line.
+
 There are two ways to say which site a log belongs to:
 - **`SITE=PATH`,** as in `ams=ams/health.csv`, whatever the file is called. An argument has this form
   if it has an `=` before any `/`, and is split at its first `=`. So `./a=b.csv` is a plain path.

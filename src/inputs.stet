@@ -11,6 +11,7 @@ pub data BadInput { message: Text }
 
 type Name = Text where not it.is_empty(), "can't be blank"
 type Status = ok | failed | removed
+type FileType = spares | log
 
 data SpareRow { site: Name, serial: Name, capacity_gb: Gigabytes, interface: Name }
 SpareRow is csv.Csv
@@ -36,7 +37,7 @@ pub fn read_spares(path: Path) -> List<Spare> {
   claim if succeeds { result.all_distinct(spare => spare.serial) }
 
   var spares = List<Spare>(), lines_by_serial = Map<Text, Int>()
-  each_row<SpareRow>(path, (line, row) => {
+  each_row<SpareRow>(path, :spares, (line, row) => {
     invariant every spare in spares { lines_by_serial.has(spare.serial) }
 
     // One spare that's listed twice would be promised to two drives.
@@ -53,7 +54,7 @@ pub fn read_spares(path: Path) -> List<Spare> {
 
 // Calls `handle` with each line's number and reading, as the log is read.
 pub fn each_reading<E>(path: Path, handle: fn(Int, Reading) fails E | BadInput) {
-  each_row<LogRow>(path, (line, row) => {
+  each_row<LogRow>(path, :log, (line, row) => {
     health = row.health() else fail bad_line(path, line, "a drive that's ok needs both counts")
     kind = kind_of(row.capacity_gb, row.interface)
     handle(line, Reading { date: row.date, drive: row.drive, kind, health })
@@ -72,11 +73,26 @@ fn LogRow.health(self) -> Health? {
   }
 }
 
-fn each_row<Row: csv.Csv + Owned, E>(path: Path, handle: fn(Int, Row) fails E | BadInput) {
+// A log may be half written. Part of a count passes for a whole one, but part of a status doesn't.
+fn FileType.needs_line_ending(self, columns: [Text]) -> Bool {
+  self is :log and columns.last()?.trim() != "status"
+}
+
+fn each_row<Row: csv.Csv + Owned, E>(
+  path: Path,
+  file_type: FileType,
+  handle: fn(Int, Row) fails E | BadInput,
+) {
   var rows = csv.named_line_reader(',')
   var input = io.reader(path) catch e { fail unreadable(e) }
-  while (input.read_line() catch e { fail unreadable(e) }) is some(line) {
+  loop {
+    start = input.position()
+    line = (input.read_line() catch e { fail unreadable(e) }) else break
+    has_ending = input.position() - start > line.size
     match rows.add_line(line) {
+      :row if not has_ending and file_type.needs_line_ending(rows.names) => {
+        fail bad_line(path, rows.line, "the last line has no line ending, so it may be cut short")
+      }
       :row => {
         row = rows.decode<Row>(csv.RecordOptions { trim_cells: true }) catch e {
           hint = if e.hint.is_empty() { "" } else { " ({e.hint})" }
