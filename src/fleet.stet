@@ -69,6 +69,13 @@ pub fn Fleet.observe(edit self, reading: Reading) -> Event? {
       }
   }
 
+  // A drive that's at or past a limit is due that day, whatever came before, unless it has failed.
+  claim if succeeds and reading.health is :working(errors, reallocated) and was is not :failed {
+    if errors >= 100 or reallocated >= 200 {
+      result is some(event) and event.need == :predicted(reading.date, 0)
+    }
+  }
+
   // No other drive is touched.
   claim @site == old @site
   claim every other: Text {
