@@ -1,7 +1,7 @@
 # Notes
 
 ## Open questions
-- **Should a count that's high but no longer rising predict a failure?** It predicts nothing.
+None.
 
 ## Rules that must always hold
 1. No spare is promised to two drives.
@@ -16,6 +16,8 @@
 8. A slow site doesn't hold up the reading of another's logs.
 9. Logs that are named as different sites never share a drive.
 10. No report rests on a count that was cut short.
+11. A drive whose latest line is `ok` with a count at or past a limit is always in the report, as a
+    reservation or a shortfall.
 
 ## Other rules
 - A spare may go to another site.

@@ -65,6 +65,8 @@ The exit code is 0 for a report, even one with shortfalls, 1 for a file that's u
 ## How it decides
 - **A prediction** is made when, at the last week's rate, a drive will reach 100 errors or 200
   reallocated sectors within 90 days. Each later reading revises the horizon or withdraws it.
+- **A count that's at or past its limit** predicts failure in 0 days, whether it's rising, flat or
+  has just fallen, and even on the drive's first line. That's a prediction like any other.
 - **A spare** has to have the drive's capacity and interface. It comes from the drive's own site if
   one is free there, and otherwise from another.
 - **A failure** that finds no spare free takes the one whose drive is predicted to fail last.

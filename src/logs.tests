@@ -11,6 +11,8 @@ table Entry | errors: Int | reallocated: Int | status: Str {
   erring    | 30          | 0                | "ok"
   worn      | 0           | 90               | "ok"
   both      | 60          | 90               | "ok"
+  at_limit  | 100         | 0                | "ok"
+  worn_out  | 30          | 900              | "ok"
   failed    | 0           | 0                | "failed"
   removed   | 0           | 0                | "removed"
 }
@@ -101,6 +103,7 @@ pub fn plain_horizon(readings: [(Int, Int)], limit: Int) -> Horizon? {
   }
 
   (today, count) = try history.last()
+  if count >= limit { return 0 }
 
   // Each step between readings adds the part of its gain that falls in the last week. The rise is
   // a fraction, `rise / parts`.

@@ -22,7 +22,7 @@ pub type Trend { samples: Deque<Sample> = Deque() }
 pub fn Trend.new() -> Trend { Trend {} }
 
 // Adds a reading, which mustn't be older than the last. Returns the days until the count reaches
-// `limit`, or none if it isn't rising fast enough to predict a failure.
+// `limit`, or none if it's below that and isn't rising fast enough to predict a failure.
 pub fn Trend.add(edit self, date: time.Date, count: Count, limit: Limit) -> Horizon? {
   today = date.day_number()
 
@@ -56,13 +56,13 @@ fn Trend.rate(self, today: time.DayNumber, count: Count) -> Rate {
 
 // Returns the days until `count` reaches `limit`, if it goes on at this rate.
 fn horizon(count: Count, rate: Rate, limit: Limit) -> Horizon? {
-  claim (result is not none) == (rate.rise > 0 and reaches(count, rate, limit, max_horizon_days))
+  claim (result is not none) == reaches(count, rate, limit, max_horizon_days)
   claim if result is some(left) {
     reaches(count, rate, limit, left) and (left == 0 or not reaches(count, rate, limit, left - 1))
   }
 
-  if rate.rise == 0 { return none }
   if count >= limit { return 0 }
+  if rate.rise == 0 { return none }
   Horizon.of(((limit - count) * rate.days - 1) / rate.rise + 1)  // This rounds up.
 }
 

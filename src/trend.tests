@@ -15,9 +15,17 @@ test "a horizon is the days to the limit at the recent rate, rounded up" {
   expect horizon_after([(1, 8), (2, 9)]) is none
 }
 
-test "a count that isn't rising predicts nothing, however high it is" {
-  expect horizon_after([(1, 5000)]) is none
-  expect horizon_after([(1, 5000), (2, 5000)]) is none
+test "a count that's below the limit and isn't rising predicts nothing" {
+  expect horizon_after([(1, 99)]) is none
+  expect horizon_after([(1, 99), (2, 99)]) is none
+  expect horizon_after([(1, 5000), (2, 99)]) is none
+}
+
+test "a count that's at or past the limit is due now, even if it's new, flat or falling" {
+  expect horizon_after([(1, 100)]) == 0
+  expect horizon_after([(1, 5000)]) == 0
+  expect horizon_after([(1, 5000), (2, 5000)]) == 0
+  expect horizon_after([(1, 5000), (2, 100)]) == 0
 }
 
 test "a count that rises past the limit is due now" {
@@ -113,5 +121,5 @@ test "a horizon is neither later nor sooner than the last week's readings allow"
 }
 
 fn reaches_100(count: Int, weekly_gain: Int, after_days: Int) -> Bool {
-  weekly_gain > 0 and count * 7 + weekly_gain * after_days >= 100 * 7
+  count * 7 + weekly_gain * after_days >= 100 * 7
 }
