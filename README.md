@@ -48,13 +48,14 @@ A log whose last reading has no line ending is refused, since it may be half wri
 is one whose last column is `status`, where a cut can't pass for a whole line.
 
 There are two ways to say which site a log belongs to:
-- **`SITE=PATH`,** as in `ams=ams/health.csv`, whatever the file is called. An argument has this form
-  if it has an `=` before any `/`, and is split at its first `=`. So `./a=b.csv` is a plain path.
+- **`SITE=PATH`,** as in `ams=ams/health.csv`, whatever the file is called. An argument has this
+  form if it has an `=` before any `/`, and is split at its first `=`. So `./a=b.csv` is a plain
+  path.
 - **A plain path,** whose file has to be called `SITE.csv`, with `.csv` in any case.
 
-A site can have several logs, in either form, given oldest first: `december/ams.csv january/ams.csv`,
-or `ams=ams.csv.1 ams=ams.csv`. One that's given by a plain path has to begin on a later date than
-any line of the site's earlier logs. A named one may begin on the date that the one before ended.
+A site can have several logs, in either form, given oldest first: `dec/ams.csv jan/ams.csv`, or
+`ams=ams.csv.1 ams=ams.csv`. One that's given by a plain path has to begin on a later date than any
+line of the site's earlier logs. A named one may begin on the date that the one before ended.
 
 That leaves one limit. Two sites' logs with one file name, where the second begins after the first
 ends, pass for one site's unless they're named.
@@ -76,7 +77,11 @@ The exit code is 0 for a report, even one with shortfalls, 1 for a file that's u
 
 Six million lines from 200 sites, with 5,000 spares, take about 4 seconds and 290 MB. With 10,000
 spares and 41,000 drives in need, that grows to 24 seconds and 490 MB. Finding a spare searches the
-pool, and each line that predicts a failure is kept in memory until the pool has had it.
+pool, and each line that predicts a failure is kept in memory until the pool has had it. If all six
+million are past a limit, they take 15 seconds and 1.3 GB.
+
+Very many `SITE=PATH` arguments are slow to start, since each is added to the files that the program
+may read: 500 take half a second, 1,000 take 3 seconds and 2,000 take 16. Plain paths cost nothing.
 
 ## What's proved, and what's tested
 **Proved of the pool,** after any sequence of predictions, withdrawals and failures:
@@ -97,8 +102,10 @@ order, is only tested, and so is the choice between two equally urgent drives.
 **Proved of a site's readings:** each new failure, each prediction and each end of a need gives an
 event for that drive and date, and nothing else does. A failed drive stays failed until it's removed.
 A reading is refused just when its date goes back, or its drive's capacity or interface has changed.
-A horizon is the first day on which a given rate reaches the limit. That a drive's counts lead to
-the right rate, and so whether it's predicted to fail and when, is only tested.
+An `ok` reading with at least 100 errors or 200 reallocated sectors gives a prediction of 0 days from
+its date, unless the drive has already failed. Below those limits, a horizon is the first day on
+which a given rate reaches one. That such a drive's counts lead to the right rate, and so whether
+it's predicted to fail and when, is only tested.
 
 **Proved of a site's scan:** it does all its reading before it first calls the pool's owner, which is
 where sites wait for each other.
@@ -109,9 +116,14 @@ No report is written if the scan returns a problem. The rows' order, and turning
 into text, are only tested.
 
 **Only tested,** besides those: reading the files and the command line, and the concurrency, which
-includes that the same files give the same report.
+includes that the same files give the same report. So is which site a log belongs to, and that a log
+that's cut short is refused.
 - The whole command is compared with a slow model that shares none of its logic, on generated spares
   and logs. Those have removals, several logs for a site, and bays that get another kind of drive.
+- Generated command lines mix plain, rotated and named logs. Each site's failed drive has to be
+  listed once, unless the rules above refuse the logs.
+- Generated logs are cut at every byte after the header, and have to give whole readings or be
+  refused.
 - Simulated scans of such logs check the pool at every step, with tasks reordered and a sample of the
   ways that the disk can fail. Every event has to arrive once and in order, unless its site's
   problem is reported.

@@ -1,5 +1,5 @@
 #!/bin/sh
-# Shows that the built program, $PROGRAM, notices a pipe whose writer stopped partway through a count.
+# Shows that the built program, $PROGRAM, notices a pipe that stops partway through a count.
 set -eu
 
 printf 'site,serial,capacity_gb,interface\nams,S1,4000,sata\n' > spares.csv
