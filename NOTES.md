@@ -1,7 +1,9 @@
 # Notes
 
 ## Open questions
-None.
+- A row of "To order" can ask for more than 10,000, as with a minimum of 10,000 and one shortfall,
+  but a delivery's count can't. Both rules are kept as given, so such a row has to be added as
+  several deliveries, with different dates or orders. Should a delivery's limit be higher?
 
 ## Rules that must always hold
 1. No spare is promised to two drives.
@@ -15,9 +17,15 @@ None.
 7. The same files give the same report, whichever site's log is read fastest.
 8. A slow site doesn't hold up the reading of another's logs.
 9. Logs that are named as different sites never share a drive.
-10. No report rests on a count that was cut short.
+10. No report rests on a log's count that was cut short. The other files are kept by hand, and need
+    no last line ending.
 11. A drive whose latest line is `ok` with a count at or past a limit is always in the report, as a
     reservation or a shortfall.
+12. If what "To order" says is added as a new order, with any dates, and nothing else changes, the
+    report says "To order: none".
+13. Neither `--orders` nor `--minimum` changes a reservation, which drives are shortfalls, or the
+    line of totals.
+14. No delivery is matched with more drives than its count, or with a drive of another kind.
 
 ## Other rules
 - A spare may go to another site.
@@ -38,5 +46,8 @@ None.
 - A spare that has to come from another site comes from the first by name that has one free. A
   reservation isn't moved when a nearer spare comes free.
 - A site can have spares and no log, as a depot does.
-- An interface's case doesn't matter, and a site's, a drive's and a serial's does.
+- An interface's case doesn't matter, and a site's, a drive's, a serial's and an order's does.
 - Columns may be in any order, and extra ones are ignored. A file with no header is an error.
+- Any log line can make a delivery overdue, even a healthy drive's at another site. If the logs have
+  no lines, nothing is overdue.
+- What's to be ordered for a shortfall isn't part of its site's stock.
