@@ -77,17 +77,17 @@ fn complain(problem: BadInput) -> u8 {
 fn main() -> u8 {
   // There's no report unless the scan found no problem.
   claim before io.write_stdout(_) {
-    last scan.scan_sites returned problems and problems.is_empty()
+    last scan.scan_sites returned findings and findings.problems.is_empty()
   }
 
   options = cli.read<Options>("spare-pool") catch e { return cli.report(e) }
   sites = given_sites() catch e { return cli.report(e) }
   var spares = Pool.new(inputs.read_spares(options.spares.path()) catch e { return complain(e) })
-  problems = scan.scan_sites(sites, event => spares.apply(event))
+  scanned = scan.scan_sites(sites, event => spares.apply(event))
 
   // A report without one site's drives would promise their spares to others.
-  if not problems.is_empty() {
-    for problem in problems { _ = complain(problem) }
+  if not scanned.problems.is_empty() {
+    for problem in scanned.problems { _ = complain(problem) }
     return 1
   }
 

@@ -1,6 +1,7 @@
 // Scans every site's logs at once, with a task for each site and one for the pool's owner.
 import io
 import tasks
+import time
 import server/mailbox
 import ./drives { Event, Spare }
 import ./fleet { Fleet }
@@ -13,35 +14,43 @@ pub data SiteLog { path: Path, is_named: Bool }
 // A site's logs, oldest first.
 pub data SiteLogs { site: Text, logs: List<SiteLog> }
 
-// Has the owner pass every event to `apply`. Returns the first problem of each site that has one,
-// and then that site's events are incomplete.
-pub fn scan_sites(sites: [SiteLogs], apply: fn(Event) -> Spare?) -> List<BadInput> {
+pub data Findings {
+  // The first of each site that has one, whose events are then incomplete.
+  problems: List<BadInput>,
+  latest_date: time.Date?,  // Of any line, even one that gave no event.
+}
+
+// Has the owner pass every event to `apply`.
+pub fn scan_sites(sites: [SiteLogs], apply: fn(Event) -> Spare?) -> Findings {
   with Inbox = mailbox.new() {
     // The tasks mustn't be limited in number, since the owner waits to hear from all of them.
-    (_, problems) = tasks.all(
+    (_, by_site) = tasks.all(
       () => owner.serve(sites.size, apply),
       () => tasks.map(sites, site => {
-        problem = scan_site(site)
+        findings = scan_site(site)
         owner.finish()
-        problem
+        findings
       }),
     )
-    problems.filter_map(problem => problem)
+    Findings {
+      problems: by_site.flat_map(findings => findings.problems),
+      latest_date: by_site.filter_map(findings => findings.latest_date).max(),
+    }
   }
 }
 
-fn scan_site(site: SiteLogs) -> BadInput? {
+fn scan_site(site: SiteLogs) -> Findings {
   // A call to the owner waits for the other sites, so no reading is left until after one.
   claim before io.Reader.read_line(_) { mailbox.call never called }
 
   var events = List<Event>()
-  problem = read_site(site, edit events)
+  findings = read_site(site, edit events)
   for event in take events { _ = owner.report(event) }
-  problem
+  findings
 }
 
 // Adds the site's events to `events`, as far as its first problem.
-fn read_site(given: SiteLogs, edit events: List<Event>) -> BadInput? {
+fn read_site(given: SiteLogs, edit events: List<Event>) -> Findings {
   SiteLogs { site, logs } = given
   var fleet = Fleet.new(site)
   for SiteLog { path, is_named } in logs {
@@ -56,9 +65,9 @@ fn read_site(given: SiteLogs, edit events: List<Event>) -> BadInput? {
       event = fleet.observe(reading) catch e { fail inputs.bad_line(path, line, e.message) }
       if event is some(found) { events.push(found) }
     }) catch BadInput(problem) {
-      return problem
+      return Findings { problems: [problem], latest_date: fleet.last_date }
     }
   }
 
-  none
+  Findings { problems: [], latest_date: fleet.last_date }
 }

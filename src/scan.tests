@@ -5,7 +5,7 @@ import ./drives { Drive }
 import ./logs { Line, Logs, log_header }
 import ./model { Model, Site, StockItem }
 import ./pool { Pool }
-import ./samples { sas, spare_at }
+import ./samples { day, sas, spare_at }
 
 // The pool is behind a port here, so that `always` can look at it between any two steps.
 shared port Watched = WatchedPool { restock, apply, is_sound, holders, events }
@@ -100,7 +100,7 @@ test "the pool is sound at every step, and ends the same in every order of the t
   problems = always(
     () => Watched.is_sound(),
     () => simulate(only: [], () => scan_sites(sites, event => Watched.apply(event))),
-  )
+  ).problems
   expect problems.is_empty() and Watched.holders() == final_holders
 }
 
@@ -109,7 +109,7 @@ test "when a disk fails, the pool stays sound, and the scan is right or says tha
   problems = always(
     () => Watched.is_sound(),
     () => simulate(() => scan_sites(sites, event => Watched.apply(event))),
-  )
+  ).problems
   expect not problems.is_empty() or Watched.holders() == final_holders
 }
 
@@ -126,7 +126,7 @@ test "a removal in a site's second log releases a failed drive's spare to anothe
   problems = always(
     () => Watched.is_sound(),
     () => simulate(only: [], () => scan_sites(sites, event => Watched.apply(event))),
-  )
+  ).problems
   expect problems.is_empty() and Watched.holders() == ["a=S1", "b=S3"]
 }
 
@@ -156,7 +156,7 @@ test "for any logs, the pool is sound at every step, and gets their events once 
   problems = always(
     () => Watched.is_sound(),
     () => simulate(only: [], () => scan_sites(sites, event => Watched.apply(event))),
-  )
+  ).problems
   expect problems.is_empty() and Watched.events() == written.events()
 }
 
@@ -170,7 +170,7 @@ test "for any logs, a failing disk only cuts short the sites that are reported" 
   problems = always(
     () => Watched.is_sound(),
     () => simulate(() => scan_sites(sites, event => Watched.apply(event))),
-  )
+  ).problems
 
   applied = Watched.events()
   for site in Site.all {
@@ -189,10 +189,20 @@ test "each site's first problem is reported, and holds up no other site" {
     named("fra", ["fra.csv"]),
     site_with("lon", "2027-01-05,e,4000,sas,,,failed"),
   ]
-  problems = simulate(only: [], () => scan_sites(sites, event => Watched.apply(event)))
+  problems = simulate(only: [], () => scan_sites(sites, event => Watched.apply(event))).problems
   expect problems.map(problem => problem.message) == [
     "./ams.csv:3: the date is earlier than the one before it",
     "fra.csv: no such file or folder",
   ]
   expect Watched.holders() == ["a=S1", "e=S3"]
+}
+
+test "the latest date is that of any site's line, even one that gives no event" {
+  empty = site_with("ams", "")
+  healthy = site_with("fra", "2027-01-02,a,4000,sata,0,0,ok\n2027-01-09,a,4000,sata,0,0,ok\n")
+  failing = site_with("lon", "2027-01-05,a,4000,sata,,,failed\n")
+  ends_empty = named("fra", ["./fra.csv", "./ams.csv"])
+  expect scan_sites([empty, healthy, failing], _ => none).latest_date == day(9)
+  expect scan_sites([failing, ends_empty], _ => none).latest_date == day(9)
+  expect scan_sites([empty], _ => none).latest_date is none
 }
