@@ -2,15 +2,20 @@
 import time
 
 pub const max_horizon_days = 90
+const max_quantity = 10_000
 
 pub type Gigabytes = Int where it >= 1
 pub type Horizon = Int where 0 <= it <= max_horizon_days
+pub type Quantity = Int where 1 <= it <= max_quantity
 
 // A spare fits a drive if their kinds are equal.
 pub data Kind { capacity_gb: Gigabytes, interface: Text }
 
 pub data Drive { site: Text, name: Text, kind: Kind }
 pub data Spare { site: Text, serial: Text, kind: Kind }
+
+// Spares that have been ordered, and are still to come.
+pub data Delivery { order: Text, site: Text, kind: Kind, count: Quantity, arrives: time.Date }
 
 // Why a drive needs a spare. A horizon counts days from the date of the reading that gave it.
 pub type Need = failed(on: time.Date) | predicted(on: time.Date, horizon: Horizon)

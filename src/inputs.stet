@@ -1,8 +1,8 @@
-// Reads the list of spares and the drive logs, which are both CSV with a header.
+// Reads the drive logs and the lists that are kept by hand, which are all CSV with a header.
 import csv
 import io
 import time
-import ./drives { Gigabytes, Kind, Spare }
+import ./drives { Delivery, Gigabytes, Kind, Quantity, Spare }
 import ./fleet { Health, Reading }
 import ./trend { Count }
 
@@ -11,10 +11,21 @@ pub data BadInput { message: Text }
 
 type Name = Text where not it.is_empty(), "can't be blank"
 type Status = ok | failed | removed
-type FileType = spares | log
+type FileType = list | log
 
 data SpareRow { site: Name, serial: Name, capacity_gb: Gigabytes, interface: Name }
 SpareRow is csv.Csv
+
+data DeliveryRow {
+  order: Name,
+  site: Name,
+  capacity_gb: Gigabytes,
+  interface: Name,
+  count: Quantity,
+  arrives: time.Date,
+}
+
+DeliveryRow is csv.Csv
 
 // A drive that has failed or gone may have no counts to report.
 data LogRow {
@@ -37,7 +48,7 @@ pub fn read_spares(path: Path) -> List<Spare> {
   claim if succeeds { result.all_distinct(spare => spare.serial) }
 
   var spares = List<Spare>(), lines_by_serial = Map<Text, Int>()
-  each_row<SpareRow>(path, :spares, (line, row) => {
+  each_row<SpareRow>(path, :list, (line, row) => {
     invariant every spare in spares { lines_by_serial.has(spare.serial) }
 
     // One spare that's listed twice would be promised to two drives.
@@ -50,6 +61,21 @@ pub fn read_spares(path: Path) -> List<Spare> {
   })
 
   spares
+}
+
+pub fn read_deliveries(path: Path) -> List<Delivery> {
+  var deliveries = List<Delivery>(), lines = Map<(Text, Text, Kind, time.Date), Int>()
+  each_row<DeliveryRow>(path, :list, (line, row) => {
+    DeliveryRow { order, site, capacity_gb, interface, count, arrives } = row
+    kind = kind_of(capacity_gb, interface)
+    if lines.put((order, site, kind, arrives), line) is some(earlier) {
+      fail bad_line(path, line, "this delivery is already on line {earlier}")
+    }
+
+    deliveries.push(Delivery { order, site, kind, count, arrives })
+  })
+
+  deliveries
 }
 
 // Calls `handle` with each line's number and reading, as the log is read.

@@ -1,5 +1,5 @@
 import system { FakeDisk }
-import ./samples { day, sas, sata, spare_at }
+import ./samples { day, delivery_to, sas, sata, spare_at }
 
 with Fs, Disk, FileInfo, FileControl = FakeDisk.new()
 
@@ -121,4 +121,38 @@ test "wherever a log is cut after its header, it gives whole readings or is refu
       expect readings_in(text[..size]) fails BadInput { .. }
     }
   }
+}
+
+const orders_header = "order,site,capacity_gb,interface,count,arrives\n"
+
+fn deliveries_in(text: Str) -> List<Delivery> {
+  io.save("orders.csv", text)
+  read_deliveries("orders.csv")
+}
+
+test "deliveries are read like the spares, and need no last line ending" {
+  expect deliveries_in(
+    "arrives,note,site,order,interface,capacity_gb,count\r\n2027-01-09,,ams, PO-1 ,SAS,4000,10000"
+  ) == [delivery_to("ams", "PO-1", 9, 10_000, sas)]
+  expect deliveries_in(orders_header).is_empty()
+  expect deliveries_in("") fails BadInput { message: "orders.csv: there's no column named order" }
+}
+
+fn complaint_about_second_delivery(line: Str) -> Text {
+  first = "PO-1,ams,4000,sata,2,2027-01-10\n"
+  _ = deliveries_in(orders_header + first + line) catch BadInput(bad) { return bad.message }
+  "none"
+}
+
+test complaint_about_second_delivery {
+  "PO-1,ams,4000,SATA,1,2027-01-10"     => "orders.csv:3: this delivery is already on line 2"
+  "po-1,ams,4000,sata,2,2027-01-10"     => "none"
+  "PO-1,fra,4000,sata,2,2027-01-10"     => "none"
+  "PO-1,ams,8000,sata,2,2027-01-10"     => "none"
+  "PO-1,ams,4000,sas,2,2027-01-10"      => "none"
+  "PO-1,ams,4000,sata,2,2027-01-11"     => "none"
+  "PO-2,ams,4000,sata,0,2027-01-10"     => "orders.csv:3: count: must be 1 to 10000"
+  "PO-2,ams,4000,sata,10001,2027-01-10" => "orders.csv:3: count: must be 1 to 10000"
+  "PO-2,ams,4000,sata,2,soon"           => "orders.csv:3: arrives: must be a date, such as 2026-01-02"
+  ",ams,4000,sata,2,2027-01-10"         => "orders.csv:3: order: can't be blank"
 }

@@ -1,6 +1,6 @@
 // Short ways to write drives, spares and needs in tests.
 import time
-import ./drives { Drive, Horizon, Kind, Need, Spare }
+import ./drives { Delivery, Drive, Horizon, Kind, Need, Quantity, Spare }
 
 pub const sata = Kind { capacity_gb: 4000, interface: "sata" }
 pub const sas = Kind { capacity_gb: 4000, interface: "sas" }
@@ -15,3 +15,13 @@ pub fn drive_at(site: Str, name: Str, kind: Kind = sata) -> Drive { Drive { site
 pub fn spare_at(site: Str, serial: Str, kind: Kind = sata) -> Spare { Spare { site, serial, kind } }
 pub fn due_in(horizon: Horizon, on: Int = 1) -> Need { :predicted(day(on), horizon) }
 pub fn failed_on(number: Int) -> Need { :failed(day(number)) }
+
+pub fn delivery_to(
+  site: Str,
+  order: Str,
+  on: Int,
+  count: Quantity = 1,
+  kind: Kind = sata,
+) -> Delivery {
+  Delivery { order, site, kind, count, arrives: day(on) }
+}
