@@ -1,0 +1,85 @@
+// The deliveries that are still to come, and the rules for which drive is matched with which.
+import time
+import ./drives { Delivery, Drive, Kind, Need }
+
+// The deliveries of a kind, for one site or for any.
+data Search { kind: Kind, site: Text? }
+
+// A delivery is known by its index in `deliveries`, which never changes.
+pub type OnOrder {
+  pub readonly latest_date: time.Date?,  // On any log line.
+  pub readonly deliveries: List<Delivery>,
+  pub readonly matched: List<Int>,  // The number of drives, for each delivery.
+  pub readonly matches: Map<Drive, Int>,
+  searched: Map<Search, Int>,  // Where each search stopped, so that it needn't start again.
+}
+  // No delivery is matched with more drives than its count, or with a drive of another kind.
+  claim @matched.size == @deliveries.size
+  claim every at, count in @matched {
+    count == @matches.values().count_of(at) and count <= @deliveries[at].count
+  }
+  claim every drive, at in @matches {
+    0 <= at < @deliveries.size and @deliveries[at].kind == drive.kind
+  }
+
+// Returns the deliveries with no drive matched, in the order that suits a drive at none of their
+// sites.
+pub fn OnOrder.new(take deliveries: List<Delivery>, latest_date: time.Date?) -> OnOrder {
+  deliveries.sort_by(
+    delivery => (
+      is_overdue(delivery, latest_date),
+      delivery.arrives,
+      delivery.site[..],
+      delivery.order[..],
+    )
+  )
+  matched = List.filled(deliveries.size, 0)
+  OnOrder { latest_date, deliveries, matched, matches: Map(), searched: Map() }
+}
+
+pub fn is_overdue(delivery: Delivery, latest_date: time.Date?) -> Bool {
+  latest_date is some(latest) and delivery.arrives < latest
+}
+
+// Returns 0 or less for a delivery that arrives by the drive's due day.
+pub fn days_late(delivery: Delivery, need: Need) -> Int {
+  delivery.arrives.day_number() - need.due_day()
+}
+
+pub fn OnOrder.delivery_for(self, drive: Drive) -> read Delivery? {
+  @deliveries[try @matches.get(drive)]
+}
+
+pub fn OnOrder.unmatched(self, at: Int) -> Int { @deliveries[at].count - @matched[at] }
+
+// Matches a drive with the best spare of its kind that's still unmatched, if there is one.
+pub fn OnOrder.match_drive(edit self, drive: Drive, need: Need) {
+  require not @matches.has(drive)
+
+  var best = @first_unmatched(Search { kind: drive.kind, site: none }) else return
+
+  // The drive's own site comes first if its delivery is in time, or is no later.
+  if @first_unmatched(Search { kind: drive.kind, site: drive.site }) is some(own) {
+    delivery = @deliveries[own]
+    is_in_time = not is_overdue(delivery, @latest_date) and days_late(delivery, need) <= 0
+    if is_in_time or delivery.arrives == @deliveries[best].arrives { best = own }
+  }
+
+  @matched[best] += 1
+  @matches[drive] = best
+}
+
+// Returns the first delivery that the search is for, and that has an unmatched spare.
+fn OnOrder.first_unmatched(edit self, search: Search) -> Int? {
+  var at = @searched.get(search) else 0
+  while at < @deliveries.size and not (search.is_for(@deliveries[at]) and @unmatched(at) > 0) {
+    at += 1
+  }
+
+  @searched[search] = at
+  if at < @deliveries.size { at } else { none }
+}
+
+fn Search.is_for(self, delivery: Delivery) -> Bool {
+  delivery.kind == @kind and (@site is none or @site == delivery.site)
+}
