@@ -1,4 +1,4 @@
-// spare-pool SPARES LOG...
+// spare-pool [--orders FILE] SPARES LOG...
 //
 // Exits with 1 if an input is bad, 2 if the command line is, and 3 if the report was lost.
 import cli
@@ -16,11 +16,13 @@ data Options {
   // SITE=PATH, or the path of a file called SITE.csv. Give a site's logs oldest first.
   // Each is CSV: date,drive,capacity_gb,interface,errors,reallocated,status
   logs: Logs,
+  // the deliveries still to come, as CSV: order,site,capacity_gb,interface,count,arrives
+  orders: cli.File?,
 }
 
 type Logs = List<cli.File> where it.size > 0
 
-Options is cli.Cli { spares as "SPARES", logs as "LOG" }
+Options is cli.Cli { spares as "SPARES", logs as "LOG", orders as "--orders FILE" }
 
 // Splits SITE=PATH. Returns none for a plain path, which has no = before its first /.
 fn split_named(argument: Str) -> (Str, Str)? {
@@ -80,9 +82,13 @@ fn main() -> u8 {
     last scan.scan_sites returned findings and findings.problems.is_empty()
   }
 
-  options = cli.read<Options>("spare-pool") catch e { return cli.report(e) }
+  options = cli.read<Options>("spare-pool", reject_repeats: true) catch e { return cli.report(e) }
   sites = given_sites() catch e { return cli.report(e) }
   var spares = Pool.new(inputs.read_spares(options.spares.path()) catch e { return complain(e) })
+  deliveries = options.orders.map(file => inputs.read_deliveries(file.path())) catch e {
+    return complain(e)
+  }
+
   scanned = scan.scan_sites(sites, event => spares.apply(event))
 
   // A report without one site's drives would promise their spares to others.
@@ -91,7 +97,7 @@ fn main() -> u8 {
     return 1
   }
 
-  io.write_stdout(report.text(spares)) catch e {
+  io.write_stdout(report.text(spares, deliveries, scanned.latest_date)) catch e {
     return io.report(3, "spare-pool: the report is incomplete: {e}")
   }
 

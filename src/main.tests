@@ -164,7 +164,8 @@ test "the command agrees with a plain model, from the logs to the report" (
   })
 }
 
-const one_spare = "site,serial,capacity_gb,interface\nams,A1,4000,sata\n"
+const spares_header = "site,serial,capacity_gb,interface\n"
+const one_spare = spares_header + "ams,A1,4000,sata\n"
 const two_spares = one_spare + "fra,F1,4000,sata\n"
 
 fn run_with(files: [(Str, [u8])], arguments: Str) -> CommandResult {
@@ -410,4 +411,140 @@ test "a drive that's past a limit takes nobody's spare, and a failure can take i
 
         """,
     }
+}
+
+const orders_header = "order,site,capacity_gb,interface,count,arrives\n"
+
+test "shortfalls are matched with deliveries, and only the rest are ordered" with scenarios {
+  ams = log_header + """
+    2027-01-05,bay-1,4000,sata,95,0,ok
+    2027-01-05,bay-2,4000,sata,90,0,ok
+    2027-01-05,bay-3,4000,sata,59,0,ok
+    2027-01-06,bay-1,4000,sata,96,0,ok
+    2027-01-06,bay-2,4000,sata,91,0,ok
+    2027-01-06,bay-3,4000,sata,60,0,ok
+
+    """
+  fra = log_header + """
+    2027-01-05,bay-1,4000,sata,79,0,ok
+    2027-01-06,bay-1,4000,sata,80,0,ok
+
+    """
+  orders = orders_header + """
+    PO-3,ams,4000,sata,1,2027-01-16
+    PO-2,ams,4000,SATA,1,2027-01-10
+    PO-1,depot,4000,sata,1,2027-01-08
+    PO-1,ams,800,nvme,5,2027-01-07
+
+    """
+  files: List<(Str, [u8])> = [
+    ("spares.csv", spares_header),
+    ("ams.csv", ams),
+    ("fra.csv", fra),
+    ("orders.csv", orders),
+  ]
+  expect run_with(files, "--orders orders.csv spares.csv ams.csv fra.csv") == CommandResult {
+    stdout: """
+      Reservations: none
+
+      Shortfalls (uncovered drives):
+      SITE  DRIVE  GB    INTERFACE  STATUS                             ORDER  AT     ARRIVES
+      ams   bay-1  4000  sata       predicted 4 days from 2027-01-06   PO-2   ams    2027-01-10
+      ams   bay-2  4000  sata       predicted 9 days from 2027-01-06   PO-1   depot  2027-01-08
+      fra   bay-1  4000  sata       predicted 20 days from 2027-01-06  PO-3   ams    2027-01-16
+      ams   bay-3  4000  sata       predicted 40 days from 2027-01-06  -      -      -
+
+      On order:
+      ORDER  SITE   GB    INTERFACE  COUNT  MATCHED  ARRIVES
+      PO-1   ams    800   nvme       5      0        2027-01-07
+      PO-1   depot  4000  sata       1      1        2027-01-08
+      PO-2   ams    4000  sata       1      1        2027-01-10
+      PO-3   ams    4000  sata       1      1        2027-01-16
+
+      To order:
+      SITE  GB    INTERFACE  COUNT
+      ams   4000  sata       1
+
+      Spares: 0 on hand, 0 reserved, 0 free
+
+      """,
+  }
+}
+
+test "a late or overdue delivery still counts, and the report says which it is" with scenarios {
+  ams = log_header + """
+    2027-01-02,bay-1,4000,sata,,,failed
+    2027-01-03,bay-2,4000,sata,,,failed
+    2027-01-03,bay-3,4000,sata,,,failed
+    2027-01-04,bay-4,4000,sata,,,failed
+
+    """
+  fra = log_header + "2027-01-06,bay-1,4000,sata,0,0,ok\n"
+  orders = orders_header + """
+    PO-1,ams,4000,sata,2,2027-01-05
+    PO-2,fra,4000,sata,1,2027-01-06
+    PO-3,depot,4000,sata,1,2027-01-06
+    PO-4,ams,4000,sata,1,2027-01-06
+    """
+  files: List<(Str, [u8])> = [
+    ("spares.csv", spares_header),
+    ("ams.csv", ams),
+    ("fra.csv", fra),
+    ("orders.csv", orders),
+  ]
+  expect run_with(files, "spares.csv ams.csv fra.csv --orders orders.csv") == CommandResult {
+    stdout: """
+      Reservations: none
+
+      Shortfalls (uncovered drives):
+      SITE  DRIVE  GB    INTERFACE  STATUS                ORDER  AT     ARRIVES
+      ams   bay-1  4000  sata       failed on 2027-01-02  PO-4   ams    2027-01-06 (4 days late)
+      ams   bay-2  4000  sata       failed on 2027-01-03  PO-3   depot  2027-01-06 (3 days late)
+      ams   bay-3  4000  sata       failed on 2027-01-03  PO-2   fra    2027-01-06 (3 days late)
+      ams   bay-4  4000  sata       failed on 2027-01-04  PO-1   ams    2027-01-05 (overdue)
+
+      On order:
+      ORDER  SITE   GB    INTERFACE  COUNT  MATCHED  ARRIVES
+      PO-1   ams    4000  sata       2      1        2027-01-05 (overdue)
+      PO-4   ams    4000  sata       1      1        2027-01-06
+      PO-3   depot  4000  sata       1      1        2027-01-06
+      PO-2   fra    4000  sata       1      1        2027-01-06
+
+      To order: none
+
+      Spares: 0 on hand, 0 reserved, 0 free
+
+      """,
+  }
+}
+
+test "a delivery that's listed twice gives no report" with scenarios {
+  orders = orders_header + """
+    PO-1,ams,4000,sata,2,2027-01-10
+    PO-1,ams,4000,sata,2,2027-01-17
+    PO-1,ams,4000,SATA,1,2027-01-10
+
+    """
+  files: List<(Str, [u8])> = [
+    ("spares.csv", spares_header),
+    ("ams.csv", log_header),
+    ("orders.csv", orders),
+  ]
+  expect run_with(files, "--orders orders.csv spares.csv ams.csv") == CommandResult {
+    exit_code: 1,
+    stderr: "spare-pool: orders.csv:4: this delivery is already on line 2\n",
+  }
+}
+
+test "--orders takes one file that's there, and the help shows it" with scenarios {
+  with_sample(() => {
+    expect run_command("--orders a.csv --orders a.csv {sample_command}") == CommandResult {
+      exit_code: 2,
+      stderr: "spare-pool: --orders was given twice (see --help)\n",
+    }
+
+    expect run_command("--orders gone.csv {sample_command}")
+      == CommandResult { exit_code: 1, stderr: "spare-pool: gone.csv: no such file or folder\n" }
+    expect run_command("--help").stdout.contains("--orders FILE")
+  })
 }

@@ -1,6 +1,8 @@
-// The report: the reservations, the shortfalls and what to order.
+// The report: the reservations, the shortfalls, what's on order and what to order.
+import time
 import unicode
-import ./drives { Drive, Kind, Need, Spare }
+import ./drives { Delivery, Drive, Kind, Need, Spare }
+import ./on_order { OnOrder, days_late, is_overdue }
 import ./pool { Pool, goes_before }
 
 data Reservation { drive: Drive, spare: Spare }
@@ -9,11 +11,24 @@ data Order { item: Item, count: Int }
 
 const drive_headings: List<Text> = ["SITE", "DRIVE", "GB", "INTERFACE", "STATUS"]
 
-pub fn text(pool: Pool) -> Text {
+// A list that's none wasn't given, and gets no section or columns. `latest_date` is that of any log
+// line.
+pub fn text(
+  pool: Pool,
+  deliveries: List<Delivery>? = none,
+  latest_date: time.Date? = none,
+) -> Text {
+  coming = forecast(pool, deliveries else [], latest_date)
+  has_orders = deliveries is not none
+  var sections: List<Text> = [
+    reservations_section(pool),
+    shortfalls_section(pool, coming, has_orders),
+  ]
+  if has_orders { sections.push(on_order_section(coming)) }
+  sections.push(orders_section(pool, coming))
   totals =
     "Spares: {pool.spares.size} on hand, {pool.reserved.size} reserved, {pool.free.size} free"
-  [reservations_section(pool), shortfalls_section(pool), orders_section(pool), totals].join("\n")
-    + "\n"
+  (sections + [totals]).join("\n") + "\n"
 }
 
 // Returns each drive that holds a spare, once, with that spare. The most urgent comes first.
@@ -38,19 +53,32 @@ fn shortfalls(pool: Pool) -> List<Drive> {
   by_urgency(pool, pool.needs.keys().filter(drive => not pool.reserved.has(drive)))
 }
 
+// Matches the shortfalls with what's on order, most urgent first.
+fn forecast(pool: Pool, deliveries: List<Delivery>, latest_date: time.Date?) -> OnOrder {
+  var coming = OnOrder.new(deliveries, latest_date)
+  for drive in shortfalls(pool) { coming.match_drive(drive, pool.needs[drive]) }
+  coming
+}
+
+fn unmatched_shortfalls(pool: Pool, coming: OnOrder) -> List<Drive> {
+  shortfalls(pool).filter(drive => not coming.matches.has(drive))
+}
+
 // Returns how many spares of each kind to send to each site, in order of site and kind.
-fn orders(pool: Pool) -> List<Order> {
-  // Each site and kind that's short has one order, which is for a spare for each shortfall.
+fn orders(pool: Pool, coming: OnOrder) -> List<Order> {
+  spec unmatched = unmatched_shortfalls(pool, coming)
+
+  // Each site and kind that's short has one order, with a spare for each unmatched shortfall.
   claim every item: Item {
-    result.count(order => order.item == item) == Int(count_for(item, shortfalls(pool)) > 0)
+    result.count(order => order.item == item) == Int(count_for(item, unmatched) > 0)
   }
 
-  claim every order in result { order.count == count_for(order.item, shortfalls(pool)) }
+  claim every order in result { order.count == count_for(order.item, unmatched) }
 
-  // In all, no more and no fewer spares are bought than there are drives without one.
-  claim result.sum(order => order.count) == shortfalls(pool).size
+  // In all, no more and no fewer spares are bought than there are drives with none coming.
+  claim result.sum(order => order.count) == unmatched.size
 
-  counts = count_by_item(shortfalls(pool))
+  counts = count_by_item(unmatched_shortfalls(pool, coming))
   counts.entry_list()
     .map(entry => Order { item: entry.key, count: entry.value })
     .sorted_by(
@@ -81,13 +109,28 @@ fn reservations_section(pool: Pool) -> Text {
   section("Reservations", drive_headings + ["SPARE", "FROM"], rows)
 }
 
-fn shortfalls_section(pool: Pool) -> Text {
-  rows = shortfalls(pool).map(drive => drive_cells(drive, pool.needs[drive]))
-  section("Shortfalls (uncovered drives)", drive_headings, rows)
+fn shortfalls_section(pool: Pool, coming: OnOrder, shows_matches: Bool) -> Text {
+  rows = shortfalls(pool).map(drive => {
+    need = pool.needs[drive]
+    drive_cells(drive, need) + if shows_matches { match_cells(coming, drive, need) } else { [] }
+  })
+
+  headings = drive_headings + if shows_matches { ["ORDER", "AT", "ARRIVES"] } else { [] }
+  section("Shortfalls (uncovered drives)", headings, rows)
 }
 
-fn orders_section(pool: Pool) -> Text {
-  section("To order", ["SITE", "GB", "INTERFACE", "COUNT"], orders(pool).map(order_cells))
+fn on_order_section(coming: OnOrder) -> Text {
+  var listed =
+    List.filled_by(coming.deliveries.size, at => (coming.deliveries[at], coming.matched[at]))
+  listed.sort_by(
+    ((d, _)) => (d.arrives, d.site[..], d.order[..], d.kind.capacity_gb, d.kind.interface[..])
+  )
+  rows = listed.map(((delivery, matched)) => delivery_cells(delivery, matched, coming.latest_date))
+  section("On order", ["ORDER", "SITE", "GB", "INTERFACE", "COUNT", "MATCHED", "ARRIVES"], rows)
+}
+
+fn orders_section(pool: Pool, coming: OnOrder) -> Text {
+  section("To order", ["SITE", "GB", "INTERFACE", "COUNT"], orders(pool, coming).map(order_cells))
 }
 
 fn by_urgency(pool: Pool, take listed: List<Drive>) -> List<Drive> {
@@ -102,6 +145,35 @@ fn drive_cells(drive: Drive, need: Need) -> List<Text> {
   }
 
   [drive.site, drive.name, "{drive.kind.capacity_gb}", drive.kind.interface, status]
+}
+
+fn match_cells(coming: OnOrder, drive: Drive, need: Need) -> List<Text> {
+  delivery = coming.delivery_for(drive) else return ["-", "-", "-"]
+  [delivery.order, delivery.site, arrival(delivery, coming.latest_date, days_late(delivery, need))]
+}
+
+fn delivery_cells(delivery: Delivery, matched: Int, latest_date: time.Date?) -> List<Text> {
+  Delivery { order, site, kind, count, .. } = delivery
+  [
+    order,
+    site,
+    "{kind.capacity_gb}",
+    kind.interface,
+    "{count}",
+    "{matched}",
+    arrival(delivery, latest_date),
+  ]
+}
+
+fn arrival(delivery: Delivery, latest_date: time.Date?, late_by: Int = 0) -> Text {
+  remark = match late_by {
+    _ if is_overdue(delivery, latest_date) => " (overdue)"
+    1 => " (1 day late)"
+    days if days > 1 => " ({days} days late)"
+    else => ""
+  }
+
+  "{delivery.arrives}{remark}"
 }
 
 fn order_cells(order: Order) -> List<Text> {

@@ -1,5 +1,5 @@
 import ./drives { Event }
-import ./samples { big_sata, day, drive_at, due_in, failed_on, sas, sata, spare_at }
+import ./samples { big_sata, day, delivery_to, drive_at, due_in, failed_on, sas, sata, spare_at }
 
 // Returns the pool after these drives have asked for a spare, in order.
 fn pool_after(take pool: Pool, needs: [(Drive, Need)]) -> Pool {
@@ -54,10 +54,25 @@ test "a site's orders are listed by capacity, and then by interface" {
   kinds = [Kind { capacity_gb: 8000, interface: "nvme" }, sata, sas]
   spares =
     pool_after(Pool.new([]), kinds.map(kind => (drive_at("ams", kind.interface, kind), due_in(1))))
-  expect orders(spares).map(order => order.item.kind) == kinds.reversed()
+  expect orders(spares, OnOrder.new([], none)).map(order => order.item.kind) == kinds.reversed()
 }
 
 test "a name can't add a line to the report, or control the terminal" {
   spares = pool_after(Pool.new([]), [(drive_at("ams", "a\nb\u{1b}[2J"), due_in(1))])
   expect text(spares).contains("a\u{fffd}b\u{fffd}[2J")
+}
+
+fn arrival_for(on: Int, need: Need) -> Text {
+  delivery = delivery_to("ams", "PO-1", on)
+  arrival(delivery, day(3), days_late(delivery, need))
+}
+
+test arrival_for {
+  2, failed_on(1)    => "2027-01-02 (overdue)"
+  2, due_in(9)       => "2027-01-02 (overdue)"
+  3, failed_on(3)    => "2027-01-03"
+  10, due_in(9)      => "2027-01-10"
+  11, due_in(9)      => "2027-01-11 (1 day late)"
+  12, due_in(9)      => "2027-01-12 (2 days late)"
+  1097, failed_on(1) => "2030-01-01 (1096 days late)"
 }
