@@ -1,5 +1,6 @@
 // Generated logs, and the events that they should give. Those are worked out slowly from the rules,
 // with none of the scanners' code.
+import time
 import ./drives { Drive, Event, Horizon, Kind, Need }
 import ./model { Bay, Few, Site }
 import ./samples { day }
@@ -49,6 +50,10 @@ pub fn Logs.new(lines: [Line]) -> Logs {
   }
 
   Logs { rows }
+}
+
+pub fn Logs.latest_date(self) -> time.Date {
+  day(@rows.map(row => row.day).max() else panic("each bay has a first reading"))
 }
 
 // Returns the text of each of a site's logs, oldest first.

@@ -1,7 +1,8 @@
 // These tests run the real main on a simulated machine.
 import server/scenarios { CommandResult, run_command, start_command, write_file }
+import ./drives { Delivery, Spare }
 import ./logs { Line, log_header }
-import ./model { Few, Model, Site, StockItem }
+import ./model { Few, Model, Purchase, Site, StockItem }
 import ./samples { day }
 
 const sample_spares: [u8] = embed "../sample/spares.csv"
@@ -132,9 +133,47 @@ test "a report that nobody reads ends with 3" with scenarios {
   })
 }
 
+// Writes the spares and the logs, and returns the arguments that name them.
+fn write_fleet(spares: [Spare], written: logs.Logs) -> Text {
+  rows = spares.map(s => "{s.site},{s.serial},{s.kind.capacity_gb},{s.kind.interface}\n")
+  write_file("spares.csv", spares_header + rows.join(""))
+  var command = "spares.csv"
+  for site in [Site.lon, :ams, :fra] {
+    files = written.files_of(site)
+    for at, text in files {
+      path = "part{at}/{site.name}.csv"
+      write_file(path, text)
+
+      // A log has to be named if an earlier one has the date that it begins on.
+      begins = text.lines()[1].cut(',').0
+      overlaps = files[..at].any(earlier => earlier.contains(begins))
+      command.add(if overlaps { " {site.name}={path}" } else { " {path}" })
+    }
+  }
+
+  command
+}
+
+// Writes the file for an option that's given, and returns its arguments.
+fn write_orders(deliveries: List<Delivery>?) -> Text {
+  rows = (deliveries else return "").map(
+    d => "{d.order},{d.site},{d.kind.capacity_gb},{d.kind.interface},{d.count},{d.arrives}\n"
+  )
+  write_file("orders.csv", orders_header + rows.join(""))
+  " --orders orders.csv"
+}
+
+// Returns the report's lines, with one space between cells.
+fn report_lines(command: Str) -> List<Text> {
+  run = run_command(command)
+  expect run.exit_code == 0 and run.stderr.is_empty()
+  run.stdout.lines().map(line => line.words().list().join(" "))
+}
+
 test "the command agrees with a plain model, from the logs to the report" (
   stock: List<StockItem>,
   lines: List<Line>,
+  purchases: List<Purchase>,
 ) with scenarios {
   spares = model.spares_of(stock)
   written = logs.Logs.new(lines)
@@ -142,25 +181,11 @@ test "the command agrees with a plain model, from the logs to the report" (
   for event in written.events() { _ = plain.apply(event) }
 
   scenarios.run(main, autostart: false, () => {
-    rows = spares.map(s => "{s.site},{s.serial},{s.kind.capacity_gb},{s.kind.interface}\n")
-    write_file("spares.csv", "site,serial,capacity_gb,interface\n" + rows.join(""))
-    var command = "spares.csv"
-    for site in [Site.lon, :ams, :fra] {
-      files = written.files_of(site)
-      for at, text in files {
-        path = "part{at}/{site.name}.csv"
-        write_file(path, text)
-
-        // A log has to be named if an earlier one has the date that it begins on.
-        begins = text.lines()[1].cut(',').0
-        overlaps = files[..at].any(earlier => earlier.contains(begins))
-        command.add(if overlaps { " {site.name}={path}" } else { " {path}" })
-      }
+    fleet = write_fleet(spares, written)
+    for deliveries in [none, some(model.deliveries_of(purchases))] {
+      expect report_lines(fleet + write_orders(deliveries))
+        == plain.report(written.latest_date(), deliveries)
     }
-
-    run = run_command(command)
-    expect run.exit_code == 0 and run.stderr.is_empty()
-    expect run.stdout.lines().map(line => line.words().list().join(" ")) == plain.report()
   })
 }
 

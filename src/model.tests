@@ -1,8 +1,9 @@
 // A slow, plain pool that's written from the rules and shares no logic with the real one, and
 // small inputs to compare them on.
-import ./drives { Drive, Event, Need, Spare }
+import time
+import ./drives { Delivery, Drive, Event, Need, Spare }
 import ./pool { Pool }
-import ./samples { big_sata, day, drive_at, due_in, failed_on, sas, sata, spare_at }
+import ./samples { big_sata, day, delivery_to, drive_at, due_in, failed_on, sas, sata, spare_at }
 
 data Slot { spare: Spare, holder: Drive? = none }
 data Ticket { drive: Drive, need: Need, is_prediction: Bool, due: Int }
@@ -78,10 +79,14 @@ pub fn Model.matches(self, real: Pool) -> Bool {
     )
 }
 
-// Returns the report's lines, with one space between cells.
-pub fn Model.report(self) -> List<Text> {
+// Returns the report's lines, with one space between cells. `latest` is the last date in any log.
+pub fn Model.report(self, latest: time.Date, deliveries: List<Delivery>?) -> List<Text> {
   var reservations = List<Text>(), shortfalls = List<Text>(), to_order = List<(Text, Int, Text)>()
-  for Ticket { drive, need, .. } in @tickets {
+
+  // This has a copy of a delivery for each of its unmatched spares.
+  var coming = (deliveries else []).flat_map(delivery => List.filled(delivery.count, delivery))
+  for ticket in @tickets {
+    Ticket { drive, need, .. } = ticket
     status = match need {
       :failed(on) => "failed on {on}"
       :predicted(on, 1) => "predicted 1 day from {on}"
@@ -91,8 +96,13 @@ pub fn Model.report(self) -> List<Text> {
     row = "{drive.site} {drive.name} {drive.kind.capacity_gb} {drive.kind.interface} {status}"
     if @slot_of(drive) is some(at) {
       reservations.push("{row} {@slots[at].spare.serial} {@slots[at].spare.site}")
+    } else if ticket.choice_among(coming, latest) is some(chosen) {
+      coming.remove(coming.find(chosen) else panic("it was chosen from these"))
+      shortfalls.push(
+        "{row} {chosen.order} {chosen.site} {chosen.arrives}{ticket.remark_on(chosen, latest)}"
+      )
     } else {
-      shortfalls.push(row)
+      shortfalls.push(if deliveries is none { row } else { "{row} - - -" })
       to_order.push((drive.site, drive.kind.capacity_gb, drive.kind.interface))
     }
   }
@@ -101,10 +111,45 @@ pub fn Model.report(self) -> List<Text> {
     .map(item => "{item.0} {item.1} {item.2} {to_order.count(other => other == item)}")
   orders.dedup()
   free = @slots.count(slot => slot.holder is none)
+  match_headings = if deliveries is none { "" } else { " ORDER AT ARRIVES" }
   section("Reservations", "SITE DRIVE GB INTERFACE STATUS SPARE FROM", reservations)
-    + section("Shortfalls (uncovered drives)", "SITE DRIVE GB INTERFACE STATUS", shortfalls)
+    + section(
+      "Shortfalls (uncovered drives)",
+      "SITE DRIVE GB INTERFACE STATUS{match_headings}",
+      shortfalls,
+    )
+    + (deliveries.map(all => on_order(all, coming, latest)) else [])
     + section("To order", "SITE GB INTERFACE COUNT", orders)
     + ["Spares: {@slots.size} on hand, {reservations.size} reserved, {free} free"]
+}
+
+fn Ticket.choice_among(self, coming: [Delivery], latest: time.Date) -> Delivery? {
+  fitting = coming
+    .filter(d => d.kind == @drive.kind)
+    .sorted_by(d => (d.arrives, d.site != @drive.site, d.site[..], d.order[..]))
+  current = fitting.filter(d => d.arrives >= latest)
+  in_time = current.filter(d => d.site == @drive.site and d.arrives.day_number() <= @due)
+  (in_time + current + fitting).first()
+}
+
+fn Ticket.remark_on(self, delivery: Delivery, latest: time.Date) -> Text {
+  if delivery.arrives < latest { return " (overdue)" }
+  late = delivery.arrives.day_number() - @due
+  if late <= 0 { "" } else { " ({late} day{if late == 1 { "" } else { "s" }} late)" }
+}
+
+fn on_order(deliveries: [Delivery], unmatched: [Delivery], latest: time.Date) -> List<Text> {
+  rows = deliveries
+    .sorted_by(
+      d => "{d.arrives} {d.site} {d.order} {d.kind.capacity_gb.zero_pad(9)} {d.kind.interface}"
+    )
+    .map(d => {
+      matched = d.count - unmatched.count(other => other == d)
+      remark = if d.arrives < latest { " (overdue)" } else { "" }
+      "{d.order} {d.site} {d.kind.capacity_gb} {d.kind.interface} {d.count} {matched} {d.arrives}{remark}"
+    })
+
+  section("On order", "ORDER SITE GB INTERFACE COUNT MATCHED ARRIVES", rows)
 }
 
 fn section(title: Str, headings: Text, rows: List<Text>) -> List<Text> {
@@ -136,6 +181,37 @@ pub fn spares_of(stock: [StockItem]) -> List<Spare> {
   }
 
   spares
+}
+
+// A depot has no log and no spares.
+type Place = ams | depot | fra | lon
+type OrderName = first | second
+type Several = Int where 1 <= it <= 3
+
+// These fall on and around the dates of generated logs.
+table Arrival | day: Int {
+  long_ago    | 1
+  early       | 6
+  middle      | 10
+  eve         | 13
+  last_line   | 14
+  next_day    | 15
+  distant     | 40
+}
+
+pub data Purchase { order: OrderName, place: Place, like: Bay, count: Several, arrival: Arrival }
+
+// Leaves out a purchase that repeats a delivery, which would be bad input.
+pub fn deliveries_of(purchases: [Purchase]) -> List<Delivery> {
+  var deliveries = List<Delivery>()
+  for Purchase { order, place, like, count, arrival } in purchases.first_items(8) {
+    delivery = delivery_to(place.name, order.name, arrival.day, count, like.drive(:ams).kind)
+    if not deliveries.any(other => Delivery { ..other, count } == delivery) {
+      deliveries.push(delivery)
+    }
+  }
+
+  deliveries
 }
 
 pub fn Step.event(self) -> Event {
