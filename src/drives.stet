@@ -14,6 +14,11 @@ pub data Kind { capacity_gb: Gigabytes, interface: Text }
 pub data Drive { site: Text, name: Text, kind: Kind }
 pub data Spare { site: Text, serial: Text, kind: Kind }
 
+// What an order or a minimum is for.
+pub data Item { site: Text, kind: Kind }
+
+pub type Minimums = Map<Item, Quantity>
+
 // Spares that have been ordered, and are still to come.
 pub data Delivery { order: Text, site: Text, kind: Kind, count: Quantity, arrives: time.Date }
 

@@ -2,7 +2,7 @@
 import csv
 import io
 import time
-import ./drives { Delivery, Gigabytes, Kind, Quantity, Spare }
+import ./drives { Delivery, Gigabytes, Item, Kind, Minimums, Quantity, Spare }
 import ./fleet { Health, Reading }
 import ./trend { Count }
 
@@ -26,6 +26,9 @@ data DeliveryRow {
 }
 
 DeliveryRow is csv.Csv
+
+data MinimumRow { site: Name, capacity_gb: Gigabytes, interface: Name, count: Quantity }
+MinimumRow is csv.Csv
 
 // A drive that has failed or gone may have no counts to report.
 data LogRow {
@@ -76,6 +79,20 @@ pub fn read_deliveries(path: Path) -> List<Delivery> {
   })
 
   deliveries
+}
+
+pub fn read_minimums(path: Path) -> Minimums {
+  var minimums: Minimums = Map(), lines = Map<Item, Int>()
+  each_row<MinimumRow>(path, :list, (line, row) => {
+    item = Item { site: row.site, kind: kind_of(row.capacity_gb, row.interface) }
+    if lines.put(item, line) is some(earlier) {
+      fail bad_line(path, line, "this site and kind already have a minimum on line {earlier}")
+    }
+
+    minimums[item] = row.count
+  })
+
+  minimums
 }
 
 // Calls `handle` with each line's number and reading, as the log is read.

@@ -156,3 +156,34 @@ test complaint_about_second_delivery {
   "PO-2,ams,4000,sata,2,soon"           => "orders.csv:3: arrives: must be a date, such as 2026-01-02"
   ",ams,4000,sata,2,2027-01-10"         => "orders.csv:3: order: can't be blank"
 }
+
+const minimum_header = "site,capacity_gb,interface,count\n"
+
+fn minimums_in(text: Str) -> Minimums {
+  io.save("min.csv", text)
+  read_minimums("min.csv")
+}
+
+test "minimums are read like the spares, and need no last line ending" {
+  minimums = minimums_in("interface,note,site,capacity_gb,count\r\nSAS,, ams ,4000,10000")
+  expect minimums.size == 1 and minimums.get(Item { site: "ams", kind: sas }) == 10_000
+  expect minimums_in(minimum_header).is_empty()
+  expect minimums_in("") fails BadInput { message: "min.csv: there's no column named site" }
+}
+
+fn complaint_about_second_minimum(line: Str) -> Text {
+  _ = minimums_in(minimum_header + "ams,4000,sata,2\n" + line) catch BadInput(bad) {
+    return bad.message
+  }
+
+  "none"
+}
+
+test complaint_about_second_minimum {
+  "ams,4000,SATA,1"     => "min.csv:3: this site and kind already have a minimum on line 2"
+  "AMS,4000,sata,2"     => "none"
+  "ams,8000,sata,2"     => "none"
+  "ams,4000,sas,2"      => "none"
+  "fra,4000,sata,0"     => "min.csv:3: count: must be 1 to 10000"
+  "fra,4000,sata,10001" => "min.csv:3: count: must be 1 to 10000"
+}

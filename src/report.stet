@@ -1,12 +1,11 @@
 // The report: the reservations, the shortfalls, what's on order and what to order.
 import time
 import unicode
-import ./drives { Delivery, Drive, Kind, Need, Spare }
+import ./drives { Delivery, Drive, Item, Need, Spare }
 import ./on_order { OnOrder, days_late, is_overdue }
 import ./pool { Pool, goes_before }
 
 data Reservation { drive: Drive, spare: Spare }
-data Item { site: Text, kind: Kind }  // What an order is for.
 data Order { item: Item, count: Int }
 
 const drive_headings: List<Text> = ["SITE", "DRIVE", "GB", "INTERFACE", "STATUS"]
