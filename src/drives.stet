@@ -17,6 +17,8 @@ pub data Spare { site: Text, serial: Text, kind: Kind }
 // What an order or a minimum is for.
 pub data Item { site: Text, kind: Kind }
 
+pub fn Item.sort_key(self) -> (Str, Int, Str) { (@site, @kind.capacity_gb, @kind.interface) }
+
 pub type Minimums = Map<Item, Quantity>
 
 // Spares that have been ordered, and are still to come.

@@ -80,9 +80,7 @@ fn orders(pool: Pool, coming: OnOrder) -> List<Order> {
   counts = count_by_item(unmatched_shortfalls(pool, coming))
   counts.entry_list()
     .map(entry => Order { item: entry.key, count: entry.value })
-    .sorted_by(
-      order => (order.item.site[..], order.item.kind.capacity_gb, order.item.kind.interface[..])
-    )
+    .sorted_by(order => order.item.sort_key())
 }
 
 spec fn count_for(item: Item, drives: [Drive]) -> Int {
