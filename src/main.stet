@@ -1,4 +1,4 @@
-// spare-pool [--orders FILE] SPARES LOG...
+// spare-pool [--orders FILE] [--minimum FILE] SPARES LOG...
 //
 // Exits with 1 if an input is bad, 2 if the command line is, and 3 if the report was lost.
 import cli
@@ -18,11 +18,15 @@ data Options {
   logs: Logs,
   // the deliveries still to come, as CSV: order,site,capacity_gb,interface,count,arrives
   orders: cli.File?,
+  // how many free spares each site should have, as CSV: site,capacity_gb,interface,count
+  minimum: cli.File?,
 }
 
 type Logs = List<cli.File> where it.size > 0
 
-Options is cli.Cli { spares as "SPARES", logs as "LOG", orders as "--orders FILE" }
+Options is cli.Cli {
+  spares as "SPARES", logs as "LOG", orders as "--orders FILE", minimum as "--minimum FILE"
+}
 
 // Splits SITE=PATH. Returns none for a plain path, which has no = before its first /.
 fn split_named(argument: Str) -> (Str, Str)? {
@@ -89,6 +93,10 @@ fn main() -> u8 {
     return complain(e)
   }
 
+  minimums = options.minimum.map(file => inputs.read_minimums(file.path())) catch e {
+    return complain(e)
+  }
+
   scanned = scan.scan_sites(sites, event => spares.apply(event))
 
   // A report without one site's drives would promise their spares to others.
@@ -97,7 +105,7 @@ fn main() -> u8 {
     return 1
   }
 
-  io.write_stdout(report.text(spares, deliveries, scanned.latest_date)) catch e {
+  io.write_stdout(report.text(spares, deliveries, minimums, scanned.latest_date)) catch e {
     return io.report(3, "spare-pool: the report is incomplete: {e}")
   }
 

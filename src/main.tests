@@ -561,15 +561,205 @@ test "a delivery that's listed twice gives no report" with scenarios {
   }
 }
 
-test "--orders takes one file that's there, and the help shows it" with scenarios {
+const minimum_header = "site,capacity_gb,interface,count\n"
+
+test "only what the whole fleet lacks is bought, for the sites that are furthest below"
+    with scenarios {
+  spares = spares_header + """
+    ams,A1,4000,sata
+    ams,A2,4000,sata
+    depot,D1,4000,sata
+    depot,D2,800,nvme
+    fra,F1,16000,sas
+
+    """
+  ams = log_header + """
+    2027-01-05,bay-1,4000,sata,89,0,ok
+    2027-01-06,bay-1,4000,sata,90,0,ok
+
+    """
+  minimums = minimum_header + """
+    lon,4000,sata,3
+    ams,4000,sata,2
+    fra,4000,sata,1
+    ams,800,NVMe,1
+    fra,16000,sas,1
+
+    """
+  files: List<(Str, [u8])> = [("spares.csv", spares), ("ams.csv", ams), ("min.csv", minimums)]
+  expect run_with(files, "--minimum min.csv spares.csv ams.csv") == CommandResult {
+    stdout: """
+      Reservations:
+      SITE  DRIVE  GB    INTERFACE  STATUS                             SPARE  FROM
+      ams   bay-1  4000  sata       predicted 10 days from 2027-01-06  A1     ams
+
+      Shortfalls (uncovered drives): none
+
+      Below minimum:
+      SITE  GB    INTERFACE  MINIMUM  FREE  COMING
+      ams   800   nvme       1        0     0
+      ams   4000  sata       2        1     0
+      fra   4000  sata       1        0     0
+      lon   4000  sata       3        0     0
+
+      To order:
+      SITE  GB    INTERFACE  COUNT
+      ams   4000  sata       1
+      fra   4000  sata       1
+      lon   4000  sata       2
+
+      Spares: 5 on hand, 1 reserved, 4 free
+
+      """,
+  }
+}
+
+test "with files that have no rows, the new sections say none" with scenarios {
+  ams = log_header + "2027-01-06,bay-1,4000,sata,,,failed\n"
+  files: List<(Str, [u8])> = [
+    ("spares.csv", spares_header),
+    ("ams.csv", ams),
+    ("orders.csv", orders_header),
+    ("min.csv", minimum_header),
+  ]
+  expect run_with(files, "--orders orders.csv --minimum min.csv spares.csv ams.csv")
+    == CommandResult {
+      stdout: """
+        Reservations: none
+
+        Shortfalls (uncovered drives):
+        SITE  DRIVE  GB    INTERFACE  STATUS                ORDER  AT  ARRIVES
+        ams   bay-1  4000  sata       failed on 2027-01-06  -      -   -
+
+        On order: none
+
+        Below minimum: none
+
+        To order:
+        SITE  GB    INTERFACE  COUNT
+        ams   4000  sata       1
+
+        Spares: 0 on hand, 0 reserved, 0 free
+
+        """,
+    }
+}
+
+test "a minimum of 0 gives no report" with scenarios {
+  minimums = minimum_header + """
+    ams,4000,sata,10000
+    fra,4000,sata,0
+
+    """
+  files: List<(Str, [u8])> = [
+    ("spares.csv", spares_header),
+    ("ams.csv", log_header),
+    ("min.csv", minimums),
+  ]
+  expect run_with(files, "--minimum min.csv spares.csv ams.csv")
+    == CommandResult { exit_code: 1, stderr: "spare-pool: min.csv:3: count: must be 1 to 10000\n" }
+}
+
+test "an order covers the shortfalls and the minimums, and isn't asked for again" with scenarios {
+  spares = spares_header + "ams,A1,4000,sata\n"
+  ams = log_header + """
+    2027-01-05,bay-1,4000,sata,,,failed
+    2027-01-06,bay-2,4000,sata,,,failed
+
+    """
+  fra = log_header + """
+    2027-01-05,bay-1,4000,sata,89,0,ok
+    2027-01-05,bay-2,4000,sata,69,0,ok
+    2027-01-06,bay-1,4000,sata,90,0,ok
+    2027-01-06,bay-2,4000,sata,70,0,ok
+
+    """
+  orders = orders_header + "PO-1,fra,4000,sata,1,2027-01-09\n"
+  minimums = minimum_header + """
+    ams,4000,sata,1
+    fra,4000,sata,2
+
+    """
+  files: List<(Str, [u8])> = [
+    ("spares.csv", spares),
+    ("ams.csv", ams),
+    ("fra.csv", fra),
+    ("min.csv", minimums),
+  ]
+  command = "--orders orders.csv --minimum min.csv spares.csv ams.csv fra.csv"
+  expect run_with(files + [("orders.csv", orders)], command) == CommandResult {
+    stdout: """
+      Reservations:
+      SITE  DRIVE  GB    INTERFACE  STATUS                SPARE  FROM
+      ams   bay-1  4000  sata       failed on 2027-01-05  A1     ams
+
+      Shortfalls (uncovered drives):
+      SITE  DRIVE  GB    INTERFACE  STATUS                             ORDER  AT   ARRIVES
+      ams   bay-2  4000  sata       failed on 2027-01-06               PO-1   fra  2027-01-09 (3 days late)
+      fra   bay-1  4000  sata       predicted 10 days from 2027-01-06  -      -    -
+      fra   bay-2  4000  sata       predicted 30 days from 2027-01-06  -      -    -
+
+      On order:
+      ORDER  SITE  GB    INTERFACE  COUNT  MATCHED  ARRIVES
+      PO-1   fra   4000  sata       1      1        2027-01-09
+
+      Below minimum:
+      SITE  GB    INTERFACE  MINIMUM  FREE  COMING
+      ams   4000  sata       1        0     0
+      fra   4000  sata       2        0     0
+
+      To order:
+      SITE  GB    INTERFACE  COUNT
+      ams   4000  sata       1
+      fra   4000  sata       4
+
+      Spares: 1 on hand, 1 reserved, 0 free
+
+      """,
+  }
+
+  ordered = orders + "PO-2,ams,4000,sata,1,2027-01-07\nPO-2,fra,4000,sata,4,2027-01-20\n"
+  expect run_with(files + [("orders.csv", ordered)], command) == CommandResult {
+    stdout: """
+      Reservations:
+      SITE  DRIVE  GB    INTERFACE  STATUS                SPARE  FROM
+      ams   bay-1  4000  sata       failed on 2027-01-05  A1     ams
+
+      Shortfalls (uncovered drives):
+      SITE  DRIVE  GB    INTERFACE  STATUS                             ORDER  AT   ARRIVES
+      ams   bay-2  4000  sata       failed on 2027-01-06               PO-2   ams  2027-01-07 (1 day late)
+      fra   bay-1  4000  sata       predicted 10 days from 2027-01-06  PO-1   fra  2027-01-09
+      fra   bay-2  4000  sata       predicted 30 days from 2027-01-06  PO-2   fra  2027-01-20
+
+      On order:
+      ORDER  SITE  GB    INTERFACE  COUNT  MATCHED  ARRIVES
+      PO-2   ams   4000  sata       1      1        2027-01-07
+      PO-1   fra   4000  sata       1      1        2027-01-09
+      PO-2   fra   4000  sata       4      1        2027-01-20
+
+      Below minimum:
+      SITE  GB    INTERFACE  MINIMUM  FREE  COMING
+      ams   4000  sata       1        0     0
+      fra   4000  sata       2        0     3
+
+      To order: none
+
+      Spares: 1 on hand, 1 reserved, 0 free
+
+      """,
+  }
+}
+
+test "each option takes one file that's there, and the help shows it" with scenarios {
+  option = each("--orders", "--minimum")
   with_sample(() => {
-    expect run_command("--orders a.csv --orders a.csv {sample_command}") == CommandResult {
+    expect run_command("{option} a.csv {option} a.csv {sample_command}") == CommandResult {
       exit_code: 2,
-      stderr: "spare-pool: --orders was given twice (see --help)\n",
+      stderr: "spare-pool: {option} was given twice (see --help)\n",
     }
 
-    expect run_command("--orders gone.csv {sample_command}")
+    expect run_command("{option} gone.csv {sample_command}")
       == CommandResult { exit_code: 1, stderr: "spare-pool: gone.csv: no such file or folder\n" }
-    expect run_command("--help").stdout.contains("--orders FILE")
+    expect run_command("--help").stdout.contains("{option} FILE")
   })
 }

@@ -1,30 +1,35 @@
-// The report: the reservations, the shortfalls, what's on order and what to order.
+// The report: the reservations, the shortfalls, what's on order, what's low and what to order.
 import time
 import unicode
-import ./drives { Delivery, Drive, Item, Need, Spare }
+import ./drives { Delivery, Drive, Item, Minimums, Need, Spare }
 import ./on_order { OnOrder, days_late, is_overdue }
 import ./pool { Pool, goes_before }
+import ./shelves { Shelf, take_stock, top_ups }
 
 data Reservation { drive: Drive, spare: Spare }
 data Order { item: Item, count: Int }
 
 const drive_headings: List<Text> = ["SITE", "DRIVE", "GB", "INTERFACE", "STATUS"]
+const item_headings: List<Text> = ["SITE", "GB", "INTERFACE"]
 
 // A list that's none wasn't given, and gets no section or columns. `latest_date` is that of any log
 // line.
 pub fn text(
   pool: Pool,
   deliveries: List<Delivery>? = none,
+  minimums: Minimums? = none,
   latest_date: time.Date? = none,
 ) -> Text {
   coming = forecast(pool, deliveries else [], latest_date)
+  stock = take_stock(minimums else Map(), pool, coming)
   has_orders = deliveries is not none
   var sections: List<Text> = [
     reservations_section(pool),
     shortfalls_section(pool, coming, has_orders),
   ]
   if has_orders { sections.push(on_order_section(coming)) }
-  sections.push(orders_section(pool, coming))
+  if minimums is not none { sections.push(below_minimum_section(stock)) }
+  sections.push(orders_section(orders(pool, coming, top_ups(stock))))
   totals =
     "Spares: {pool.spares.size} on hand, {pool.reserved.size} reserved, {pool.free.size} free"
   (sections + [totals]).join("\n") + "\n"
@@ -64,20 +69,26 @@ fn unmatched_shortfalls(pool: Pool, coming: OnOrder) -> List<Drive> {
 }
 
 // Returns how many spares of each kind to send to each site, in order of site and kind.
-fn orders(pool: Pool, coming: OnOrder) -> List<Order> {
+fn orders(pool: Pool, coming: OnOrder, for_shelves: Map<Item, Int>) -> List<Order> {
+  proved require every _, count in for_shelves { count > 0 }
   spec unmatched = unmatched_shortfalls(pool, coming)
 
-  // Each site and kind that's short has one order, with a spare for each unmatched shortfall.
+  // Each site and kind that's short has one order, with a spare for each unmatched shortfall and
+  // any that its shelf needs.
   claim every item: Item {
-    result.count(order => order.item == item) == Int(count_for(item, unmatched) > 0)
+    result.count(order => order.item == item)
+      == Int(count_for(item, unmatched) > 0 or for_shelves.has(item))
   }
 
-  claim every order in result { order.count == count_for(order.item, unmatched) }
+  claim every order in result {
+    order.count == count_for(order.item, unmatched) + (for_shelves.get(order.item) else 0)
+  }
 
-  // In all, no more and no fewer spares are bought than there are drives with none coming.
-  claim result.sum(order => order.count) == unmatched.size
+  // In all, no more and no fewer spares are bought than the drives and the shelves need.
+  claim result.sum(order => order.count) == unmatched.size + for_shelves.values().sum()
 
-  counts = count_by_item(unmatched_shortfalls(pool, coming))
+  var counts = count_by_item(unmatched_shortfalls(pool, coming))
+  for item, count in for_shelves { counts.get_or_insert(item, 0) += count }
   counts.entry_list()
     .map(entry => Order { item: entry.key, count: entry.value })
     .sorted_by(order => order.item.sort_key())
@@ -126,8 +137,16 @@ fn on_order_section(coming: OnOrder) -> Text {
   section("On order", ["ORDER", "SITE", "GB", "INTERFACE", "COUNT", "MATCHED", "ARRIVES"], rows)
 }
 
-fn orders_section(pool: Pool, coming: OnOrder) -> Text {
-  section("To order", ["SITE", "GB", "INTERFACE", "COUNT"], orders(pool, coming).map(order_cells))
+fn below_minimum_section(stock: [Shelf]) -> Text {
+  rows = stock
+    .filter(shelf => shelf.free < shelf.minimum)
+    .map(shelf => item_cells(shelf.item) + ["{shelf.minimum}", "{shelf.free}", "{shelf.coming}"])
+  section("Below minimum", item_headings + ["MINIMUM", "FREE", "COMING"], rows)
+}
+
+fn orders_section(to_order: [Order]) -> Text {
+  rows = to_order.map(order => item_cells(order.item) + ["{order.count}"])
+  section("To order", item_headings + ["COUNT"], rows)
 }
 
 fn by_urgency(pool: Pool, take listed: List<Drive>) -> List<Drive> {
@@ -173,9 +192,8 @@ fn arrival(delivery: Delivery, latest_date: time.Date?, late_by: Int = 0) -> Tex
   "{delivery.arrives}{remark}"
 }
 
-fn order_cells(order: Order) -> List<Text> {
-  Item { site, kind } = order.item
-  [site, "{kind.capacity_gb}", kind.interface, "{order.count}"]
+fn item_cells(item: Item) -> List<Text> {
+  [item.site, "{item.kind.capacity_gb}", item.kind.interface]
 }
 
 fn section(title: Str, headings: List<Text>, rows: List<List<Text>>) -> Text {

@@ -54,7 +54,8 @@ test "a site's orders are listed by capacity, and then by interface" {
   kinds = [Kind { capacity_gb: 8000, interface: "nvme" }, sata, sas]
   spares =
     pool_after(Pool.new([]), kinds.map(kind => (drive_at("ams", kind.interface, kind), due_in(1))))
-  expect orders(spares, OnOrder.new([], none)).map(order => order.item.kind) == kinds.reversed()
+  expect orders(spares, OnOrder.new([], none), Map()).map(order => order.item.kind)
+    == kinds.reversed()
 }
 
 test "a name can't add a line to the report, or control the terminal" {
