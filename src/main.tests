@@ -1,9 +1,10 @@
 // These tests run the real main on a simulated machine.
+import sim
 import server/scenarios { CommandResult, run_command, start_command, write_file }
-import ./drives { Delivery, Spare }
+import ./drives { Delivery, Kind, Minimums, Spare }
 import ./logs { Line, log_header }
-import ./model { Few, Model, Purchase, Site, StockItem }
-import ./samples { day }
+import ./model { Few, Model, Purchase, Site, StockItem, Wish }
+import ./samples { day, delivery_to }
 
 const sample_spares: [u8] = embed "../sample/spares.csv"
 const sample_logs = embed "../sample/logs/"
@@ -163,6 +164,14 @@ fn write_orders(deliveries: List<Delivery>?) -> Text {
   " --orders orders.csv"
 }
 
+fn write_minimums(minimums: Minimums?) -> Text {
+  rows = (minimums else return "").map(
+    (item, count) => "{item.site},{item.kind.capacity_gb},{item.kind.interface},{count}\n"
+  )
+  write_file("min.csv", minimum_header + rows.join(""))
+  " --minimum min.csv"
+}
+
 // Returns the report's lines, with one space between cells.
 fn report_lines(command: Str) -> List<Text> {
   run = run_command(command)
@@ -174,6 +183,7 @@ test "the command agrees with a plain model, from the logs to the report" (
   stock: List<StockItem>,
   lines: List<Line>,
   purchases: List<Purchase>,
+  wishes: List<Wish>,
 ) with scenarios {
   spares = model.spares_of(stock)
   written = logs.Logs.new(lines)
@@ -183,9 +193,78 @@ test "the command agrees with a plain model, from the logs to the report" (
   scenarios.run(main, autostart: false, () => {
     fleet = write_fleet(spares, written)
     for deliveries in [none, some(model.deliveries_of(purchases))] {
-      expect report_lines(fleet + write_orders(deliveries))
-        == plain.report(written.latest_date(), deliveries)
+      for minimums in [none, some(model.minimums_of(wishes))] {
+        expect report_lines(fleet + write_orders(deliveries) + write_minimums(minimums))
+          == plain.report(written.latest_date(), deliveries, minimums)
+      }
     }
+  })
+}
+
+// Returns the rows of the section whose title begins so.
+fn rows_of(report: [Text], title: Str) -> List<Text> {
+  section = report
+      .split_where(line => line.is_empty())
+      .first_where(lines => lines[0].starts_with(title))
+    else panic("the report has no such section")
+  copy section[min(section.size, 2)..]
+}
+
+test "once what's to order is ordered, for any dates, there's nothing more to order" (
+  stock: List<StockItem>,
+  lines: List<Line>,
+  purchases: List<Purchase>,
+  wishes: List<Wish>,
+) with scenarios {
+  scenarios.run(main, autostart: false, () => {
+    command = write_fleet(model.spares_of(stock), logs.Logs.new(lines))
+      + write_minimums(model.minimums_of(wishes))
+    var deliveries = model.deliveries_of(purchases)
+    for row in rows_of(report_lines(command + write_orders(deliveries)), "To order") {
+      [site, capacity, interface, count] = row.words().list() else panic("a row has four cells")
+      kind = Kind { capacity_gb: number_in(capacity), interface }
+      deliveries.push(
+        delivery_to(site, "new", sim.one_of([-9000, 5, 14, 15, 900_000]), number_in(count), kind)
+      )
+    }
+
+    expect report_lines(command + write_orders(deliveries)).has("To order: none")
+  })
+}
+
+fn number_in(cell: Str) -> Int { cell.to_int() else panic("the cell isn't a number") }
+
+test "neither option changes a reservation, the shortfalls or the totals" (
+  stock: List<StockItem>,
+  lines: List<Line>,
+  purchases: List<Purchase>,
+  wishes: List<Wish>,
+) with scenarios {
+  scenarios.run(main, autostart: false, () => {
+    fleet = write_fleet(model.spares_of(stock), logs.Logs.new(lines))
+    orders = write_orders(model.deliveries_of(purchases))
+    minimums = write_minimums(model.minimums_of(wishes))
+    without = report_lines(fleet)
+    short = rows_of(without, "Shortfalls")
+    for options in [orders, minimums, orders + minimums] {
+      report = report_lines(fleet + options)
+      expect rows_of(report, "Reservations") == rows_of(without, "Reservations")
+      expect report.last() == without.last()
+      expect rows_of(report, "Shortfalls").size == short.size
+      for at, row in rows_of(report, "Shortfalls") { expect row.starts_with(short[at]) }
+    }
+  })
+}
+
+test "a row that's over a delivery's limit can be ordered in parts" with scenarios {
+  scenarios.run(main, autostart: false, () => {
+    write_file("spares.csv", spares_header)
+    write_file("ams.csv", failure_log)
+    write_file("min.csv", minimum_header + "ams,4000,sata,10000")
+    command = "--minimum min.csv spares.csv ams.csv"
+    expect rows_of(report_lines(command), "To order") == ["ams 4000 sata 10001"]
+    parts = [delivery_to("ams", "new", 7, 10_000), delivery_to("ams", "new", 8, 1)]
+    expect report_lines(command + write_orders(parts)).has("To order: none")
   })
 }
 

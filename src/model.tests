@@ -1,7 +1,7 @@
 // A slow, plain pool that's written from the rules and shares no logic with the real one, and
 // small inputs to compare them on.
 import time
-import ./drives { Delivery, Drive, Event, Need, Spare }
+import ./drives { Delivery, Drive, Event, Item, Minimums, Need, Spare }
 import ./pool { Pool }
 import ./samples { big_sata, day, delivery_to, drive_at, due_in, failed_on, sas, sata, spare_at }
 
@@ -80,7 +80,12 @@ pub fn Model.matches(self, real: Pool) -> Bool {
 }
 
 // Returns the report's lines, with one space between cells. `latest` is the last date in any log.
-pub fn Model.report(self, latest: time.Date, deliveries: List<Delivery>?) -> List<Text> {
+pub fn Model.report(
+  self,
+  latest: time.Date,
+  deliveries: List<Delivery>?,
+  minimums: Minimums?,
+) -> List<Text> {
   var reservations = List<Text>(), shortfalls = List<Text>(), to_order = List<(Text, Int, Text)>()
 
   // This has a copy of a delivery for each of its unmatched spares.
@@ -107,10 +112,17 @@ pub fn Model.report(self, latest: time.Date, deliveries: List<Delivery>?) -> Lis
     }
   }
 
+  free = @slots
+    .filter(slot => slot.holder is none)
+    .map(slot => Item { site: slot.spare.site, kind: slot.spare.kind })
+  unmatched = coming.map(delivery => Item { site: delivery.site, kind: delivery.kind })
+  for Item { site, kind } in bought_for(minimums else Map(), free + unmatched) {
+    to_order.push((site, kind.capacity_gb, kind.interface))
+  }
+
   var orders = to_order.sorted()
     .map(item => "{item.0} {item.1} {item.2} {to_order.count(other => other == item)}")
   orders.dedup()
-  free = @slots.count(slot => slot.holder is none)
   match_headings = if deliveries is none { "" } else { " ORDER AT ARRIVES" }
   section("Reservations", "SITE DRIVE GB INTERFACE STATUS SPARE FROM", reservations)
     + section(
@@ -119,8 +131,9 @@ pub fn Model.report(self, latest: time.Date, deliveries: List<Delivery>?) -> Lis
       shortfalls,
     )
     + (deliveries.map(all => on_order(all, coming, latest)) else [])
+    + (minimums.map(all => below_minimum(all, free, unmatched)) else [])
     + section("To order", "SITE GB INTERFACE COUNT", orders)
-    + ["Spares: {@slots.size} on hand, {reservations.size} reserved, {free} free"]
+    + ["Spares: {@slots.size} on hand, {reservations.size} reserved, {free.size} free"]
 }
 
 fn Ticket.choice_among(self, coming: [Delivery], latest: time.Date) -> Delivery? {
@@ -150,6 +163,39 @@ fn on_order(deliveries: [Delivery], unmatched: [Delivery], latest: time.Date) ->
     })
 
   section("On order", "ORDER SITE GB INTERFACE COUNT MATCHED ARRIVES", rows)
+}
+
+// `stock` and the result have an item for each spare.
+fn bought_for(minimums: Minimums, stock: List<Item>) -> List<Item> {
+  var bought = List<Item>()
+  for kind in [sata, sas, big_sata] {
+    wanted = minimums.entry_list().filter(entry => entry.key.kind == kind)
+    while (stock + bought).count(item => item.kind == kind) < wanted.sum(entry => entry.value) {
+      held = stock + bought
+      lowest = wanted.min_by(
+        entry => (held.count(item => item == entry.key) - entry.value, entry.key.site[..])
+      )
+      bought.push(lowest?.key else panic("some site has a minimum"))
+    }
+  }
+
+  bought
+}
+
+fn below_minimum(minimums: Minimums, free: [Item], coming: [Item]) -> List<Text> {
+  var rows = List<Text>()
+  for place in Place.all {
+    for kind in [sas, sata, big_sata] {
+      item = Item { site: place.name, kind }
+      on_hand = free.count(other => other == item)
+      if minimums.get(item) is some(minimum) and on_hand < minimum {
+        counts = "{minimum} {on_hand} {coming.count(other => other == item)}"
+        rows.push("{place.name} {kind.capacity_gb} {kind.interface} {counts}")
+      }
+    }
+  }
+
+  section("Below minimum", "SITE GB INTERFACE MINIMUM FREE COMING", rows)
 }
 
 fn section(title: Str, headings: Text, rows: List<Text>) -> List<Text> {
@@ -212,6 +258,15 @@ pub fn deliveries_of(purchases: [Purchase]) -> List<Delivery> {
   }
 
   deliveries
+}
+
+pub data Wish { place: Place, like: Bay, count: Several }
+
+pub fn minimums_of(wishes: [Wish]) -> Minimums {
+  Map.of(
+    wishes,
+    wish => (Item { site: wish.place.name, kind: wish.like.drive(:ams).kind }, wish.count),
+  )
 }
 
 pub fn Step.event(self) -> Event {
