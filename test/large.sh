@@ -38,3 +38,27 @@ check 'spares to order' "$(rows_of 'To order' | awk '{ n += $4 } END { print n }
 
 # A named log's path isn't a whole argument, so the program's limits allow it in another way.
 "$PROGRAM" spares.csv $(ls logs | sed 's|\(.*\)\.csv|\1=logs/&|') | cmp - report
+
+# Each site gets 10 deliveries of one spare for each of 10 capacities, and has the largest minimum
+# of each. The fleet's drives are of the first two.
+awk 'BEGIN {
+  print "order,site,capacity_gb,interface,count,arrives" > "orders.csv"
+  print "site,capacity_gb,interface,count" > "min.csv"
+  for (site = 0; site < 500; site++) for (gb = 4000; gb <= 40000; gb += 4000) {
+    printf "site%d,%d,sata,10000\n", site, gb > "min.csv"
+    for (n = 0; n < 10; n++)
+      printf "PO-%d,site%d,%d,sata,1,2027-01-%02d\n", n, site, gb, 1 + (site + 3 * n) % 28 > "orders.csv"
+  }
+}'
+
+# The program's limits have to allow an option's file in both forms.
+plan() { "$PROGRAM" --orders=orders.csv --minimum min.csv spares.csv logs/*.csv > report; }
+plan
+check 'matched spares' "$(awk '/^PO-/ { n += $6 } END { print n }' report)" 4000
+check 'low shelves' "$(rows_of 'Below minimum' | count)" 5000
+check 'spares for the minimums' "$(rows_of 'To order' | awk '{ n += $4 } END { print n }')" \
+  $((5000 * 10000 - (50000 - 4000)))
+
+rows_of 'To order' | awk '{ printf "new,%s,%s,%s,%s,2027-02-01\n", $1, $2, $3, $4 }' >> orders.csv
+plan
+check 'after ordering' "$(grep '^To order' report)" 'To order: none'
