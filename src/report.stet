@@ -64,8 +64,13 @@ fn forecast(pool: Pool, deliveries: List<Delivery>, latest_date: time.Date?) -> 
   coming
 }
 
+// Returns each shortfall that has no match, once, in no particular order.
 fn unmatched_shortfalls(pool: Pool, coming: OnOrder) -> List<Drive> {
-  shortfalls(pool).filter(drive => not coming.matches.has(drive))
+  claim every drive: Drive {
+    result.count_of(drive) == Int(shortfalls(pool).has(drive) and not coming.matches.has(drive))
+  }
+
+  pool.needs.keys().filter(drive => not pool.reserved.has(drive) and not coming.matches.has(drive))
 }
 
 // Returns how many spares of each kind to send to each site, in order of site and kind.
