@@ -21,20 +21,33 @@ pub type OnOrder {
   claim every drive, at in @matches {
     0 <= at < @deliveries.size and @deliveries[at].kind == drive.kind
   }
+  // The deliveries are in the order that suits a drive at none of their sites.
+  claim every later, delivery in @deliveries {
+    every at in 0..later {
+      sort_key(@deliveries[at], @latest_date) <= sort_key(delivery, @latest_date)
+    }
+  }
+  // A search has passed over nothing that it could still use.
+  claim every search, stop in @searched {
+    0 <= stop <= @deliveries.size and every at in 0..stop {
+      not search.is_for(@deliveries[at]) or @matched[at] == @deliveries[at].count
+    }
+  }
+  claim every method {
+    identical(@deliveries, old @deliveries) and @latest_date == old @latest_date
+  }
 
-// Returns the deliveries with no drive matched, in the order that suits a drive at none of their
-// sites.
 pub fn OnOrder.new(take deliveries: List<Delivery>, latest_date: time.Date?) -> OnOrder {
-  deliveries.sort_by(
-    delivery => (
-      is_overdue(delivery, latest_date),
-      delivery.arrives,
-      delivery.site[..],
-      delivery.order[..],
-    )
-  )
+  claim is_permutation(result.deliveries, old deliveries)
+  claim result.latest_date == latest_date and result.matches.is_empty()
+
+  deliveries.sort_by(delivery => sort_key(delivery, latest_date))
   matched = List.filled(deliveries.size, 0)
   OnOrder { latest_date, deliveries, matched, matches: Map(), searched: Map() }
+}
+
+fn sort_key(delivery: Delivery, latest_date: time.Date?) -> (Bool, Int, Str, Str) {
+  (is_overdue(delivery, latest_date), delivery.arrives.day_number(), delivery.site, delivery.order)
 }
 
 pub fn is_overdue(delivery: Delivery, latest_date: time.Date?) -> Bool {
@@ -52,9 +65,43 @@ pub fn OnOrder.delivery_for(self, drive: Drive) -> read Delivery? {
 
 pub fn OnOrder.unmatched(self, at: Int) -> Int { @deliveries[at].count - @matched[at] }
 
+// The order in which a drive takes deliveries, lowest first.
+spec fn preference(
+  delivery: Delivery,
+  drive: Drive,
+  need: Need,
+  latest_date: time.Date?,
+) -> (Int, Int, Bool, Str, Str) {
+  day = delivery.arrives.day_number()
+  group = if latest_date is some(latest) and delivery.arrives < latest {
+    3
+  } else if delivery.site == drive.site and day <= need.due_day() {
+    1
+  } else {
+    2
+  }
+
+  (group, day, delivery.site != drive.site, delivery.site, delivery.order)
+}
+
 // Matches a drive with the best spare of its kind that's still unmatched, if there is one.
 pub fn OnOrder.match_drive(edit self, drive: Drive, need: Need) {
   require not @matches.has(drive)
+
+  // If any spare of its kind is unmatched, the drive gets one, and none would have suited it
+  // better.
+  claim every at, delivery in @deliveries {
+    if delivery.kind == drive.kind and (old @matched)[at] < delivery.count {
+      @matches.get(drive) is some(chosen)
+        and preference(@deliveries[chosen], drive, need, @latest_date)
+          <= preference(delivery, drive, need, @latest_date)
+    }
+  }
+
+  // No other drive's match changes.
+  claim every other: Drive {
+    other == drive or @matches.get(other) == (old @matches).get(other)
+  }
 
   var best = @first_unmatched(Search { kind: drive.kind, site: none }) else return
 

@@ -67,7 +67,9 @@ fn forecast(pool: Pool, deliveries: List<Delivery>, latest_date: time.Date?) -> 
 // Returns each shortfall that has no match, once, in no particular order.
 fn unmatched_shortfalls(pool: Pool, coming: OnOrder) -> List<Drive> {
   claim every drive: Drive {
-    result.count_of(drive) == Int(shortfalls(pool).has(drive) and not coming.matches.has(drive))
+    result.count_of(drive) == Int(
+      pool.needs.has(drive) and not pool.reserved.has(drive) and not coming.matches.has(drive)
+    )
   }
 
   pool.needs.keys().filter(drive => not pool.reserved.has(drive) and not coming.matches.has(drive))
@@ -93,7 +95,20 @@ fn orders(pool: Pool, coming: OnOrder, for_shelves: Map<Item, Int>) -> List<Orde
   claim result.sum(order => order.count) == unmatched.size + for_shelves.values().sum()
 
   var counts = count_by_item(unmatched_shortfalls(pool, coming))
-  for item, count in for_shelves { counts.get_or_insert(item, 0) += count }
+  for item, count in for_shelves {
+    invariant every other: Item {
+      (counts.get(other) else 0)
+        == count_for(other, unmatched)
+          + if _rest.has(other) { 0 } else { for_shelves.get(other) else 0 }
+    }
+
+    invariant every _, total in counts { total > 0 }
+    invariant counts.values().sum() + _rest.entry_list().sum(entry => entry.value)
+      == unmatched.size + for_shelves.values().sum()
+
+    counts.get_or_insert(item, 0) += count
+  }
+
   counts.entry_list()
     .map(entry => Order { item: entry.key, count: entry.value })
     .sorted_by(order => order.item.sort_key())

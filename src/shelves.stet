@@ -41,12 +41,24 @@ pub fn top_ups(shelves: [Shelf]) -> Map<Item, Int> {
 // Returns each gap's share of the spares that are lacking in all. They go one at a time to the gap
 // that's then widest, and to the first of equal ones.
 fn share_out(gaps: [Int]) -> List<Int> {
-  var shares = List.filled(gaps.size, 0), lacking = gaps.sum(), widest = gaps.max() else 0
+  claim result.sum() == max(gaps.sum(), 0) and is_fair(result, gaps)
+
+  var shares = List.filled(gaps.size, 0), lacking = max(gaps.sum(), 0), widest = gaps.max() else 0
 
   // Each round adds one to every gap that's now the widest, which is any that began at least as
   // wide.
   while lacking > 0 {
+    invariant lacking >= 0
+      and shares.sum() + lacking == max(gaps.sum(), 0)
+      and is_fair(shares, gaps)
+    invariant lacking == 0 or every at, gap in gaps { shares[at] == max(gap - widest, 0) }
+
+    prove widest > 0
     for at, gap in gaps {
+      invariant lacking >= 0 and shares.sum() + lacking == gaps.sum() and is_fair(shares, gaps)
+      invariant lacking == 0
+        or every other, share in shares { share == max(gaps[other] - widest + Int(other < at), 0) }
+
       if lacking > 0 and gap >= widest {
         shares[at] += 1
         lacking -= 1
@@ -57,4 +69,14 @@ fn share_out(gaps: [Int]) -> List<Int> {
   }
 
   shares
+}
+
+// No share is more than its gap. When a gap got its last spare, no gap was wider, and no earlier
+// one was as wide.
+spec fn is_fair(shares: [Int], gaps: [Int]) -> Bool {
+  shares.size == gaps.size and every at, share in shares {
+    0 <= share <= max(gaps[at], 0) and every other, other_share in shares {
+      share == 0 or gaps[other] - other_share <= gaps[at] - share + Int(other > at)
+    }
+  }
 }
