@@ -21,6 +21,11 @@ pub type OnOrder {
   claim every drive, at in @matches {
     0 <= at < @deliveries.size and @deliveries[at].kind == drive.kind
   }
+  // Of each kind, the matched drives and the unmatched spares add up to what's on order.
+  claim every kind: Kind {
+    drives_of(kind, @matches.keys()) + spares_left(kind, @deliveries, @matched)
+      == spares_in(kind, @deliveries)
+  }
   // The deliveries are in the order that suits a drive at none of their sites.
   claim every later, delivery in @deliveries {
     every at in 0..later {
@@ -36,6 +41,24 @@ pub type OnOrder {
   claim every method {
     identical(@deliveries, old @deliveries) and @latest_date == old @latest_date
   }
+
+pub spec fn drives_of(kind: Kind, drives: [Drive]) -> Int {
+  drives.count(drive => drive.kind == kind)
+}
+
+pub spec fn spares_in(kind: Kind, deliveries: [Delivery]) -> Int {
+  deliveries.sum(delivery => if delivery.kind == kind { delivery.count } else { 0 })
+}
+
+pub spec fn spares_left(kind: Kind, deliveries: [Delivery], matched: [Int]) -> Int {
+  range_list(0, deliveries.size).sum(at => {
+    if deliveries.get(at) is some(delivery) and delivery.kind == kind {
+      delivery.count - (matched.get(at) else 0)
+    } else {
+      0
+    }
+  })
+}
 
 pub fn OnOrder.new(take deliveries: List<Delivery>, latest_date: time.Date?) -> OnOrder {
   claim is_permutation(result.deliveries, old deliveries)
@@ -64,6 +87,10 @@ pub fn OnOrder.delivery_for(self, drive: Drive) -> read Delivery? {
 }
 
 pub fn OnOrder.unmatched(self, at: Int) -> Int { @deliveries[at].count - @matched[at] }
+
+pub spec fn OnOrder.is_used_up(self, kind: Kind) -> Bool {
+  every at, delivery in @deliveries { delivery.kind != kind or @matched.get(at) == delivery.count }
+}
 
 // The order in which a drive takes deliveries, lowest first.
 spec fn preference(
@@ -112,8 +139,20 @@ pub fn OnOrder.match_drive(edit self, drive: Drive, need: Need) {
     if is_in_time or delivery.arrives == @deliveries[best].arrives { best = own }
   }
 
+  spec was_matched = @matched
+  spec had = @matches
   @matched[best] += 1
   @matches[drive] = best
+  prove every kind: Kind {
+    drives_of(kind, @matches.keys()) == drives_of(kind, had.keys()) + Int(kind == drive.kind)
+  }
+
+  prove every kind: Kind {
+    spares_left(kind, @deliveries, @matched)
+      == spares_left(kind, @deliveries, was_matched) - Int(kind == drive.kind)
+  } by {
+    one_fewer_left(kind, @deliveries, was_matched, best)
+  }
 }
 
 // Returns the first delivery that the search is for, and that has an unmatched spare.
@@ -129,4 +168,35 @@ fn OnOrder.first_unmatched(edit self, search: Search) -> Int? {
 
 fn Search.is_for(self, delivery: Delivery) -> Bool {
   delivery.kind == @kind and (@site is none or @site == delivery.site)
+}
+
+proof fn one_fewer_left(kind: Kind, deliveries: [Delivery], matched: [Int], at: Int) {
+  require matched.size == deliveries.size, 0 <= at < deliveries.size
+  claim spares_left(kind, deliveries, matched.with_item_at(at, matched[at] + 1))
+    == spares_left(kind, deliveries, matched) - Int(deliveries[at].kind == kind)
+}
+
+// The drives use up the spares of their kind, so only the more numerous of the two is left over.
+pub spec fn OnOrder.settles(self, kind: Kind, drives: [Drive], unmatched: [Drive]) -> Bool {
+  surplus = spares_in(kind, @deliveries) - drives_of(kind, drives)
+  drives_of(kind, unmatched) == max(-surplus, 0)
+    and spares_left(kind, @deliveries, @matched) == max(surplus, 0)
+}
+
+pub proof fn kind_is_settled(on_order: OnOrder, kind: Kind, drives: [Drive], unmatched: [Drive]) {
+  require every drive: Drive {
+    unmatched.count_of(drive) + Int(on_order.matches.has(drive)) == drives.count_of(drive)
+  }
+
+  require every drive in unmatched { on_order.is_used_up(drive.kind) }
+  claim on_order.settles(kind, drives, unmatched)
+
+  spec matched = on_order.matches.keys()
+  spec left = spares_left(kind, on_order.deliveries, on_order.matched)
+  prove every drive: Drive { matched.count_of(drive) == Int(on_order.matches.has(drive)) }
+  prove is_permutation(unmatched + matched, drives)
+  prove drives_of(kind, unmatched) + drives_of(kind, matched) == drives_of(kind, drives)
+  prove left >= 0
+  prove if drives_of(kind, unmatched) > 0 { on_order.is_used_up(kind) }
+  prove if on_order.is_used_up(kind) { left == 0 }
 }

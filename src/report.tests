@@ -1,4 +1,4 @@
-import ./drives { Event, Kind }
+import ./drives { Event }
 import ./samples { big_sata, day, delivery_to, drive_at, due_in, failed_on, sas, sata, spare_at }
 
 // Returns the pool after these drives have asked for a spare, in order.
