@@ -192,11 +192,8 @@ pub proof fn kind_is_settled(on_order: OnOrder, kind: Kind, drives: [Drive], unm
   claim on_order.settles(kind, drives, unmatched)
 
   spec matched = on_order.matches.keys()
-  spec left = spares_left(kind, on_order.deliveries, on_order.matched)
   prove every drive: Drive { matched.count_of(drive) == Int(on_order.matches.has(drive)) }
   prove is_permutation(unmatched + matched, drives)
   prove drives_of(kind, unmatched) + drives_of(kind, matched) == drives_of(kind, drives)
-  prove left >= 0
   prove if drives_of(kind, unmatched) > 0 { on_order.is_used_up(kind) }
-  prove if on_order.is_used_up(kind) { left == 0 }
 }

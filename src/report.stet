@@ -196,6 +196,18 @@ fn orders(pool: Pool, coming: OnOrder, for_shelves: Map<Item, Int>) -> List<Orde
     counts.get_or_insert(item, 0) += count
   }
 
+  orders_for(counts)
+}
+
+fn orders_for(counts: Map<Item, Int>) -> List<Order> {
+  claim every item: Item {
+    result.count(order => order.item == item) == Int(counts.has(item))
+  }
+
+  claim every order in result { counts.get(order.item) == order.count }
+  claim result.sum(order => order.count) == counts.values().sum()
+  claim every kind: Kind { ordered(kind, result) == total_of(kind, counts) }
+
   counts.entry_list()
     .map(entry => Order { item: entry.key, count: entry.value })
     .sorted_by(order => order.item.sort_key())

@@ -131,7 +131,6 @@ fn share_out(gaps: [Int]) -> List<Int> {
       and is_fair(shares, gaps)
     invariant lacking == 0 or every at, gap in gaps { shares[at] == max(gap - widest, 0) }
 
-    prove widest > 0
     for at, gap in gaps {
       invariant lacking >= 0 and shares.sum() + lacking == gaps.sum() and is_fair(shares, gaps)
       invariant lacking == 0
