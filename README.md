@@ -2,7 +2,8 @@
 
 Gets spare drives onto the shelf before drives fail. It reads every site's health logs at once,
 predicts failures from rising counts, reserves a spare for each, and prints the reservations, the
-shortfalls and what to order. It only reads its files, and keeps nothing between runs.
+shortfalls and what to order. It can also count what's already on order, and keep a minimum on each
+site's shelf. It only reads its files, and keeps nothing between runs.
 
     stet build
     tmp/main sample/spares.csv sample/logs/*.csv
@@ -63,6 +64,49 @@ ends, pass for one site's unless they're named.
 The exit code is 0 for a report, even one with shortfalls, 1 for a file that's unreadable or invalid,
 2 for a wrong command line and 3 if the report couldn't be written. Bad input gives no report.
 
+## Orders and minimums
+These options can be used alone or together, and each only once. Neither changes a reservation,
+which drives are shortfalls, or the totals. Their files are read like the list of spares, and need
+no last line ending. A count is from 1 to 10,000, and a site needs no logs or spares. A *kind* is a
+capacity and interface.
+
+**`--orders FILE`** lists the deliveries still to come. No two can have the same order, site, kind
+and date.
+
+    order,site,capacity_gb,interface,count,arrives
+    PO-1,fra,4000,sata,2,2027-01-09
+
+A delivery is *overdue* if it was to arrive before the latest date on any log line, and it still
+counts. Each shortfall, most urgent first, is matched with the first there is of these spares of its
+kind:
+1. one for its own site that isn't overdue, and arrives by the day that the drive failed or is
+   predicted to;
+2. any other that isn't overdue;
+3. an overdue one.
+
+Within each, it takes the earliest date, then its own site, and then the first by site and order.
+The shortfalls' ORDER, AT and ARRIVES show the match, and whether it's overdue or late. A matched
+drive adds nothing to "To order", even if its spare is late. "On order" lists every delivery.
+
+**A match is only a forecast.** It reserves nothing, and the next run may match another drive.
+**When a delivery arrives, move it to the list of spares.** If it's left in this file too, it's
+counted twice.
+
+Once you've added what "To order" says to this file, the report says "To order: none". A row of more
+than 10,000 has to go in as several deliveries, with different dates or orders.
+
+**`--minimum FILE`** says how many free spares each site should have, with at most one line for a
+site and kind.
+
+    site,capacity_gb,interface,count
+    ams,4000,sata,2
+
+A site's *stock* is its free spares and its unmatched ones on order. Spares can be moved, so "To
+order" only gains what the whole fleet lacks of a kind: the sum of the minimums, less the stock at
+all sites. Those spares go one at a time to the site that's then furthest below its minimum, with
+ties by name. "Below minimum" lists each site that has fewer free than its minimum, even if nothing
+has to be bought for it.
+
 ## How it decides
 - **A prediction** is made when, at the last week's rate, a drive will reach 100 errors or 200
   reallocated sectors within 90 days. Each later reading revises the horizon or withdraws it.
@@ -79,6 +123,9 @@ Six million lines from 200 sites, with 5,000 spares, take about 4 seconds and 29
 spares and 41,000 drives in need, that grows to 24 seconds and 490 MB. Finding a spare searches the
 pool, and each line that predicts a failure is kept in memory until the pool has had it. If all six
 million are past a limit, they take 15 seconds and 1.3 GB.
+
+With 100,000 shortfalls at 2,000 sites, matching 100,000 deliveries adds 4 seconds and 100 MB, and
+100,000 minimums of 10,000 add 1 second and 50 MB.
 
 Very many `SITE=PATH` arguments are slow to start, since each is added to the files that the program
 may read: 500 take half a second, 1,000 take 3 seconds and 2,000 take 16. Plain paths cost nothing.
@@ -110,8 +157,22 @@ it's predicted to fail and when, is only tested.
 **Proved of a site's scan:** it does all its reading before it first calls the pool's owner, which is
 where sites wait for each other.
 
+**Proved of orders and minimums:**
+- No delivery is matched with more drives than its count, or with a drive of another kind.
+- Only shortfalls are matched, and none goes unmatched while a spare of its kind does. When its turn
+  comes, a drive gets the best that's left by the rules above.
+- Of each kind, "To order" adds up to just what the shortfalls and the minimums still lack. Once
+  that much more is on order, for any sites and dates, it's empty.
+- Given how far each site is below its minimum, what's lacking is shared out as above, and takes no
+  site past its minimum.
+
+That the most urgent drive's turn comes first is only tested. So are finding the logs' latest date,
+each site's own stock and that it gets its own share, and the rows of "On order" and "Below
+minimum".
+
 **Proved of the report's rows:** each drive in need is listed once, as a reservation with its own
-spare or as a shortfall. Each site and kind that's short has one order, for one spare a shortfall.
+spare or as a shortfall. That rests on the pool alone, which the options can't change. Each site and
+kind that's short has one order, for its unmatched shortfalls and its share of the minimums.
 No report is written if the scan returns a problem. The rows' order, and turning them and the totals
 into text, are only tested.
 
@@ -120,6 +181,9 @@ includes that the same files give the same report. So is which site a log belong
 that's cut short is refused.
 - The whole command is compared with a slow model that shares none of its logic, on generated spares
   and logs. Those have removals, several logs for a site, and bays that get another kind of drive.
+  It's run with no option, each one and both, on generated deliveries and minimums.
+- On such files, "To order" is added to the deliveries and has to come back empty, and the options
+  have to leave the reservations, the shortfalls and the totals alone.
 - Generated command lines mix plain, rotated and named logs. Each site's failed drive has to be
   listed once, unless the rules above refuse the logs.
 - Generated logs are cut at every byte after the header, and have to give whole readings or be
@@ -128,7 +192,7 @@ that's cut short is refused.
   ways that the disk can fail. Every event has to arrive once and in order, unless its site's
   problem is reported.
 - Concurrent scanners' replies are checked against a sequential model.
-- Scripts run the built program on named pipes, and on a million lines.
+- Scripts run the built program on named pipes, and on a million lines with 50,000 deliveries.
 
 The proofs are about calls that return. An overflow or a bad index that the compiler can't rule out
 is checked at run time, and would end the command with 101.
