@@ -1,9 +1,10 @@
 # Notes
 
 ## Open questions
-- A row of "To order" can ask for more than 10,000, as with a minimum of 10,000 and one shortfall,
-  but a delivery's count can't. Both rules are kept as given, so such a row has to be added as
-  several deliveries, with different dates or orders. Should a delivery's limit be higher?
+- Should `--lapse` apply to a drive that went silent at or past a limit? The ticket for it exempts
+  only failures, but it doesn't mention rule 11, by which such a drive is always a reservation or a
+  shortfall. Rule 11 is kept, so that prediction never lapses and isn't under "Lapsed". If the drive
+  was pulled, it holds a spare, or has one bought, until it's logged as `removed`.
 
 ## Rules that must always hold
 1. No spare is promised to two drives.
@@ -26,13 +27,17 @@
 13. Neither `--orders` nor `--minimum` changes a reservation, which drives are shortfalls, or the
     line of totals.
 14. No delivery is matched with more drives than its count, or with a drive of another kind.
+15. `--lapse` never takes a spare from a failed drive, or from one whose prediction hasn't lapsed.
 
 ## Other rules
 - A spare may go to another site.
 - Only an actual failure takes a reserved spare. A drive that's due in 2 days can be uncovered while
   one that's due in 80 keeps the spare that it got earlier.
 - The limits are 100 errors and 200 reallocated sectors, within 90 days.
-- A prediction never lapses, since a silent drive may be a dead one. Only a log line withdraws it.
+- A prediction lapses only with `--lapse DAYS`, when its drive's latest line is more than DAYS days
+  before the latest line of its own site. A failure never does, and nor does a drive under rule 11.
+- Lapsed predictions are withdrawn after every log line has counted, one at a time, by site and then
+  drive. Names are compared as text, so bay-10 comes before bay-2.
 - Every fall in a count is a reset, and the rate starts again from there. So a drive whose errors go
   50, 90, 89 loses its prediction until they rise again.
 - A count's rate runs from its first reading 7 days back. If that day has none, the count is taken
