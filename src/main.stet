@@ -105,7 +105,7 @@ fn main() -> u8 {
     return 1
   }
 
-  io.write_stdout(report.text(spares, deliveries, minimums, scanned.latest_date)) catch e {
+  io.write_stdout(report.text(spares, deliveries, minimums, scanned.latest_date())) catch e {
     return io.report(3, "spare-pool: the report is incomplete: {e}")
   }
 

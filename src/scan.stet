@@ -17,8 +17,13 @@ pub data SiteLogs { site: Text, logs: List<SiteLog> }
 pub data Findings {
   // The first of each site that has one, whose events are then incomplete.
   problems: List<BadInput>,
-  latest_date: time.Date?,  // Of any line, even one that gave no event.
+  // The date of each site's last line, even one that gave no event. A site with no lines has none.
+  latest_dates: Map<Text, time.Date>,
 }
+
+pub fn Findings.latest_date(self) -> time.Date? { @latest_dates.values().max() }
+
+data SiteFindings { site: Text, problem: BadInput?, latest_date: time.Date? }
 
 // Has the owner pass every event to `apply`.
 pub fn scan_sites(sites: [SiteLogs], apply: fn(Event) -> Spare?) -> Findings {
@@ -33,13 +38,13 @@ pub fn scan_sites(sites: [SiteLogs], apply: fn(Event) -> Spare?) -> Findings {
       }),
     )
     Findings {
-      problems: by_site.flat_map(findings => findings.problems),
-      latest_date: by_site.filter_map(findings => findings.latest_date).max(),
+      problems: by_site.filter_map(found => found.problem),
+      latest_dates: Map.of_pairs(by_site.filter_map(found => (found.site, try found.latest_date))),
     }
   }
 }
 
-fn scan_site(site: SiteLogs) -> Findings {
+fn scan_site(site: SiteLogs) -> SiteFindings {
   // A call to the owner waits for the other sites, so no reading is left until after one.
   claim before io.Reader.read_line(_) { mailbox.call never called }
 
@@ -50,7 +55,7 @@ fn scan_site(site: SiteLogs) -> Findings {
 }
 
 // Adds the site's events to `events`, as far as its first problem.
-fn read_site(given: SiteLogs, edit events: List<Event>) -> Findings {
+fn read_site(given: SiteLogs, edit events: List<Event>) -> SiteFindings {
   SiteLogs { site, logs } = given
   var fleet = Fleet.new(site)
   for SiteLog { path, is_named } in logs {
@@ -65,9 +70,9 @@ fn read_site(given: SiteLogs, edit events: List<Event>) -> Findings {
       event = fleet.observe(reading) catch e { fail inputs.bad_line(path, line, e.message) }
       if event is some(found) { events.push(found) }
     }) catch BadInput(problem) {
-      return Findings { problems: [problem], latest_date: fleet.last_date }
+      return SiteFindings { site, problem, latest_date: fleet.last_date }
     }
   }
 
-  Findings { problems: [], latest_date: fleet.last_date }
+  SiteFindings { site, problem: none, latest_date: fleet.last_date }
 }

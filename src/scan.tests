@@ -202,7 +202,16 @@ test "the latest date is that of any site's line, even one that gives no event" 
   healthy = site_with("fra", "2027-01-02,a,4000,sata,0,0,ok\n2027-01-09,a,4000,sata,0,0,ok\n")
   failing = site_with("lon", "2027-01-05,a,4000,sata,,,failed\n")
   ends_empty = named("fra", ["./fra.csv", "./ams.csv"])
-  expect scan_sites([empty, healthy, failing], _ => none).latest_date == day(9)
-  expect scan_sites([failing, ends_empty], _ => none).latest_date == day(9)
-  expect scan_sites([empty], _ => none).latest_date is none
+  expect scan_sites([empty, healthy, failing], _ => none).latest_date() == day(9)
+  expect scan_sites([failing, ends_empty], _ => none).latest_date() == day(9)
+  expect scan_sites([empty], _ => none).latest_date() is none
+}
+
+test "each site has the latest date of its own logs, unless they have no lines" {
+  empty = site_with("ams", "")
+  _ = site_with("fra", "2027-01-02,a,4000,sata,,,failed\n2027-01-09,b,4000,sata,,,removed\n")
+  ends_empty = named("fra", ["./fra.csv", "./ams.csv"])
+  behind = site_with("lon", "2027-01-05,a,4000,sata,0,0,ok\n")
+  expect scan_sites([empty, ends_empty, behind], _ => none).latest_dates
+    == Map.of_pairs([("fra", day(9)), ("lon", day(5))])
 }
