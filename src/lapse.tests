@@ -1,0 +1,49 @@
+import ./samples { day, drive_at, due_in, failed_on, spare_at }
+
+test has_lapsed {
+  due_in(5, on: 1), day(1), 1         => false
+  due_in(5, on: 1), day(8), 7         => false
+  due_in(5, on: 1), day(9), 7         => true
+  due_in(1, on: -1), day(1), 1        => true
+  due_in(90, on: 1), day(366), 365    => false
+  due_in(90, on: 1), day(367), 365    => true
+  due_in(5, on: 1), day(900_000), 365 => true
+  due_in(0, on: 1), day(900_000), 1   => false
+  failed_on(1), day(900_000), 1       => false
+}
+
+// Returns a pool of these spares at ams, after these drives have asked for one, in order.
+fn pool_after(serials: [Str], needs: [(Drive, Need)]) -> Pool {
+  var pool = Pool.new(serials.map(serial => spare_at("ams", serial)))
+  for (drive, need) in needs { _ = pool.apply(Event { date: day(1), drive, need }) }
+  pool
+}
+
+test "a prediction is judged by its own site's latest date" {
+  (silent, late) = (drive_at("ams", "a"), drive_at("fra", "a"))
+  var pool = pool_after(["S1", "S2"], [(silent, due_in(5)), (late, due_in(5))])
+  expect withdraw_lapsed(edit pool, Map.of_pairs([("ams", day(30)), ("fra", day(2))]), 7)
+    == [Lapsed { drive: silent, prediction: due_in(5) }]
+  expect pool.needs.keys() == [late] and pool.spare_for(late)?.serial == "S2"
+  expect pool.free.size == 1
+}
+
+test "a released spare can pass through a lapsed drive whose turn is still to come" {
+  (a, b, c) = (drive_at("ams", "a"), drive_at("ams", "b"), drive_at("ams", "c"))
+  (sooner, later) = (drive_at("ams", "sooner"), drive_at("ams", "later"))
+  var pool = pool_after(
+    ["S1", "S2"],
+    [
+      (a, due_in(5)),
+      (b, due_in(5)),
+      (c, due_in(5)),
+      (sooner, due_in(1, on: 30)),
+      (later, due_in(2, on: 30)),
+    ],
+  )
+
+  // a's spare goes to c, so b's is the first to reach a live drive.
+  lapsed = withdraw_lapsed(edit pool, Map.of_pairs([("ams", day(30))]), 7)
+  expect lapsed.map(row => row.drive) == [a, b, c]
+  expect pool.spare_for(sooner)?.serial == "S2" and pool.spare_for(later)?.serial == "S1"
+}
