@@ -1,4 +1,4 @@
-// spare-pool [--orders FILE] [--minimum FILE] SPARES LOG...
+// spare-pool [--orders FILE] [--minimum FILE] [--lapse DAYS] SPARES LOG...
 //
 // Exits with 1 if an input is bad, 2 if the command line is, and 3 if the report was lost.
 import cli
@@ -6,6 +6,7 @@ import io
 import settings
 import system
 import ./inputs { BadInput }
+import ./lapse
 import ./pool { Pool }
 import ./report
 import ./scan { SiteLog, SiteLogs }
@@ -20,12 +21,19 @@ data Options {
   orders: cli.File?,
   // how many free spares each site should have, as CSV: site,capacity_gb,interface,count
   minimum: cli.File?,
+  // withdraw a prediction if its drive's latest line is more than DAYS (1 to 365) before its
+  // site's. A drive that's at or past a limit keeps its prediction.
+  lapse: lapse.Days?,
 }
 
 type Logs = List<cli.File> where it.size > 0
 
 Options is cli.Cli {
-  spares as "SPARES", logs as "LOG", orders as "--orders FILE", minimum as "--minimum FILE"
+  spares as "SPARES"
+  logs as "LOG"
+  orders as "--orders FILE"
+  minimum as "--minimum FILE"
+  lapse as "--lapse DAYS"
 }
 
 // Splits SITE=PATH. Returns none for a plain path, which has no = before its first /.
@@ -105,7 +113,10 @@ fn main() -> u8 {
     return 1
   }
 
-  io.write_stdout(report.text(spares, deliveries, minimums, scanned.latest_date())) catch e {
+  lapsed = options.lapse.map(days => lapse.withdraw_lapsed(edit spares, scanned.latest_dates, days))
+  io.write_stdout(
+    report.text(spares, lapsed, deliveries, minimums, scanned.latest_date())
+  ) catch e {
     return io.report(3, "spare-pool: the report is incomplete: {e}")
   }
 

@@ -1,7 +1,8 @@
-// The report: the reservations, the shortfalls, what's on order, what's low and what to order.
+// The report: the reservations, the shortfalls, and what's lapsed, on order, low and to order.
 import time
 import unicode
 import ./drives { Delivery, Drive, Item, Kind, Minimums, Need, Spare }
+import ./lapse { Lapsed }
 import ./on_order { OnOrder, days_late, drives_of, is_overdue, kind_is_settled, spares_in }
 import ./pool { Pool, goes_before }
 import ./shelves { Shelf, free_of, minimum_of, take_stock, top_ups, total_of }
@@ -17,6 +18,7 @@ const item_headings: List<Text> = ["SITE", "GB", "INTERFACE"]
 // line.
 pub fn text(
   pool: Pool,
+  lapsed: List<Lapsed>? = none,
   deliveries: List<Delivery>? = none,
   minimums: Minimums? = none,
   latest_date: time.Date? = none,
@@ -28,6 +30,7 @@ pub fn text(
     reservations_section(pool),
     shortfalls_section(pool, coming, has_orders),
   ]
+  if lapsed is some(rows) { sections.push(lapsed_section(rows)) }
   if has_orders { sections.push(on_order_section(coming)) }
   if minimums is not none { sections.push(below_minimum_section(stock)) }
   sections.push(orders_section(to_order))
@@ -245,6 +248,10 @@ fn shortfalls_section(pool: Pool, coming: OnOrder, shows_matches: Bool) -> Text 
 
   headings = drive_headings + if shows_matches { ["ORDER", "AT", "ARRIVES"] } else { [] }
   section("Shortfalls (uncovered drives)", headings, rows)
+}
+
+fn lapsed_section(lapsed: [Lapsed]) -> Text {
+  section("Lapsed", drive_headings, lapsed.map(row => drive_cells(row.drive, row.prediction)))
 }
 
 fn on_order_section(coming: OnOrder) -> Text {
