@@ -21,6 +21,9 @@ table Entry | errors: Int | reallocated: Int | status: Str {
 // If the bay is empty, it gets a drive of the kind that `like` starts with.
 pub data Line { site: Site, bay: Bay, on: Few, entry: Entry, like: Bay, starts_a_log: Bool }
 
+// Generated lines are up to 12 days apart, in steps of 4.
+pub type LapseDays = Int where 1 <= it <= 12
+
 data Row { day: Int, drive: Drive, entry: Entry, starts_a_log: Bool = false }
 
 // Every site's lines, in the order in which they count.
@@ -82,6 +85,30 @@ pub fn Logs.events(self) -> List<Event> {
   }
 
   events
+}
+
+// Returns the last line about each bay, in order of site and bay.
+fn Logs.last_rows(self) -> List<Row> {
+  Site.all.flat_map(site => Bay.all.filter_map(bay => {
+    @rows.last_where(row => row.drive.site == site.name and row.drive.name == bay.name)
+  }))
+}
+
+// Returns the predictions that lapse, in order of site and drive. This goes by the lines' own dates
+// and counts, and not by what the predictions say.
+pub fn Logs.lapsed(self, days: Int) -> List<(Drive, Need)> {
+  @last_rows()
+    .filter(last => last.entry.errors < 100 and last.entry.reallocated < 200)
+    .filter(
+      last => @rows.any(row => row.drive.site == last.drive.site and row.day > last.day + days)
+    )
+    .filter_map(last => (last.drive, try need_after(@rows.filter(row => row.drive == last.drive))))
+    .filter(((_, need)) => need is :predicted(_, _))
+}
+
+// Returns the drives whose latest line is `ok`, with a count at or past a limit.
+pub fn Logs.past_a_limit(self) -> List<Drive> {
+  @last_rows().filter(last => last.entry is :at_limit | :worn_out).map(last => last.drive)
 }
 
 // Returns what a drive needs after all these lines about it.

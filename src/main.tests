@@ -1,8 +1,8 @@
 // These tests run the real main on a simulated machine.
 import sim
 import server/scenarios { CommandResult, run_command, start_command, write_file }
-import ./drives { Delivery, Kind, Minimums, Spare }
-import ./logs { Line, log_header }
+import ./drives { Delivery, Event, Kind, Minimums, Spare }
+import ./logs { LapseDays, Line, log_header }
 import ./model { Few, Model, Purchase, Site, StockItem, Wish }
 import ./samples { day, delivery_to }
 
@@ -184,18 +184,26 @@ test "the command agrees with a plain model, from the logs to the report" (
   lines: List<Line>,
   purchases: List<Purchase>,
   wishes: List<Wish>,
+  days: LapseDays,
 ) with scenarios {
   spares = model.spares_of(stock)
   written = logs.Logs.new(lines)
+  latest = written.latest_date()
   var plain = Model.new(spares)
   for event in written.events() { _ = plain.apply(event) }
 
   scenarios.run(main, autostart: false, () => {
     fleet = write_fleet(spares, written)
-    for deliveries in [none, some(model.deliveries_of(purchases))] {
-      for minimums in [none, some(model.minimums_of(wishes))] {
-        expect report_lines(fleet + write_orders(deliveries) + write_minimums(minimums))
-          == plain.report(written.latest_date(), deliveries, minimums)
+    for (option, lapsed) in [("", none), (" --lapse {days}", some(written.lapsed(days)))] {
+      for (drive, _) in lapsed else [] {
+        _ = plain.apply(Event { date: latest, drive, need: none })
+      }
+
+      for deliveries in [none, some(model.deliveries_of(purchases))] {
+        for minimums in [none, some(model.minimums_of(wishes))] {
+          expect report_lines(fleet + option + write_orders(deliveries) + write_minimums(minimums))
+            == plain.report(latest, lapsed, deliveries, minimums)
+        }
       }
     }
   })
@@ -252,6 +260,35 @@ test "neither option changes a reservation, the shortfalls or the totals" (
       expect report.last() == without.last()
       expect rows_of(report, "Shortfalls").size == short.size
       for at, row in rows_of(report, "Shortfalls") { expect row.starts_with(short[at]) }
+    }
+  })
+}
+
+test "--lapse takes no spare from a drive that's left, and drops no failure or drive past a limit" (
+  stock: List<StockItem>,
+  lines: List<Line>,
+  days: LapseDays,
+) with scenarios {
+  written = logs.Logs.new(lines)
+  scenarios.run(main, autostart: false, () => {
+    fleet = write_fleet(model.spares_of(stock), written)
+    without = report_lines(fleet)
+    report = report_lines("{fleet} --lapse {days}")
+    reserved = rows_of(report, "Reservations")
+    left = reserved + rows_of(report, "Shortfalls")
+    lapsed = rows_of(report, "Lapsed")
+
+    expect not lapsed.any(row => row.contains("failed"))
+    for row in rows_of(without, "Reservations") {
+      expect reserved.has(row) != lapsed.any(gone => row.starts_with(gone))
+    }
+
+    for row in rows_of(without, "Shortfalls") {
+      expect (left + lapsed).count(listed => listed.starts_with(row)) == 1
+    }
+
+    for drive in written.past_a_limit() {
+      expect left.any(row => row.starts_with("{drive.site} {drive.name} "))
     }
   })
 }

@@ -83,6 +83,7 @@ pub fn Model.matches(self, real: Pool) -> Bool {
 pub fn Model.report(
   self,
   latest: time.Date,
+  lapsed: List<(Drive, Need)>?,
   deliveries: List<Delivery>?,
   minimums: Minimums?,
 ) -> List<Text> {
@@ -92,13 +93,7 @@ pub fn Model.report(
   var coming = (deliveries else []).flat_map(delivery => List.filled(delivery.count, delivery))
   for ticket in @tickets {
     Ticket { drive, need, .. } = ticket
-    status = match need {
-      :failed(on) => "failed on {on}"
-      :predicted(on, 1) => "predicted 1 day from {on}"
-      :predicted(on, days) => "predicted {days} days from {on}"
-    }
-
-    row = "{drive.site} {drive.name} {drive.kind.capacity_gb} {drive.kind.interface} {status}"
+    row = row_for(drive, need)
     if @slot_of(drive) is some(at) {
       reservations.push("{row} {@slots[at].spare.serial} {@slots[at].spare.site}")
     } else if ticket.choice_among(coming, latest) is some(chosen) {
@@ -130,10 +125,26 @@ pub fn Model.report(
       "SITE DRIVE GB INTERFACE STATUS{match_headings}",
       shortfalls,
     )
+    + (lapsed.map(all => lapsed_section(all)) else [])
     + (deliveries.map(all => on_order(all, coming, latest)) else [])
     + (minimums.map(all => below_minimum(all, free, unmatched)) else [])
     + section("To order", "SITE GB INTERFACE COUNT", orders)
     + ["Spares: {@slots.size} on hand, {reservations.size} reserved, {free.size} free"]
+}
+
+fn row_for(drive: Drive, need: Need) -> Text {
+  status = match need {
+    :failed(on) => "failed on {on}"
+    :predicted(on, 1) => "predicted 1 day from {on}"
+    :predicted(on, days) => "predicted {days} days from {on}"
+  }
+
+  "{drive.site} {drive.name} {drive.kind.capacity_gb} {drive.kind.interface} {status}"
+}
+
+fn lapsed_section(lapsed: [(Drive, Need)]) -> List<Text> {
+  rows = lapsed.map(((drive, need)) => row_for(drive, need))
+  section("Lapsed", "SITE DRIVE GB INTERFACE STATUS", rows)
 }
 
 fn Ticket.choice_among(self, coming: [Delivery], latest: time.Date) -> Delivery? {
