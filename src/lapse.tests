@@ -1,3 +1,4 @@
+import ./model { Bay, Few, Model, Site }
 import ./samples { day, drive_at, due_in, failed_on, spare_at }
 
 test has_lapsed {
@@ -46,4 +47,31 @@ test "a released spare can pass through a lapsed drive whose turn is still to co
   lapsed = withdraw_lapsed(edit pool, Map.of_pairs([("ams", day(30))]), 7)
   expect lapsed.map(row => row.drive) == [a, b, c]
   expect pool.spare_for(sooner)?.serial == "S2" and pool.spare_for(later)?.serial == "S1"
+}
+
+// Every bay of every site has a prediction, for one kind of drive, so that many wait for each
+// spare.
+data Outlook { on: Few, horizon: Few }
+
+test "in a crowded pool, each spare ends up where the plain model puts it" (
+  outlooks: [Outlook; 12],
+) {
+  days = each(1, 2)
+  drives = Site.all.flat_map(site => Bay.all.map(bay => drive_at(site.name, bay.name)))
+  spares = ["S1", "S2", "S3", "S4"].map(serial => spare_at("ams", serial))
+  var pool = Pool.new(spares), plain = Model.new(spares)
+  for at, Outlook { on, horizon } in reverse outlooks {
+    event = Event { date: day(on), drive: drives[at], need: due_in(horizon, on) }
+    expect pool.apply(event) == plain.apply(event)
+  }
+
+  var silent = List<Drive>()
+  for at, Outlook { on, horizon } in outlooks {
+    if horizon == 0 or on + days >= 3 { continue }
+    silent.push(drives[at])
+    _ = plain.apply(Event { date: day(3), drive: drives[at], need: none })
+  }
+
+  lapsed = withdraw_lapsed(edit pool, Map.of(Site.all, site => (site.name, day(3))), days)
+  expect lapsed.map(row => row.drive) == silent and plain.matches(pool)
 }
