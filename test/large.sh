@@ -62,3 +62,23 @@ check 'spares for the minimums' "$(rows_of 'To order' | awk '{ n += $4 } END { p
 rows_of 'To order' | awk '{ printf "new,%s,%s,%s,%s,2027-02-01\n", $1, $2, $3, $4 }' >> orders.csv
 plan
 check 'after ordering' "$(grep '^To order' report)" 'To order: none'
+
+# Ten days on, only drives 0 and 1 are heard from. Drives 2 to 7 lapse, and 8 and 9 are at or past a
+# limit. The rest of the report has to be as if the lapsed drives were then logged as removed.
+mkdir silent removed
+awk 'BEGIN {
+  for (site = 0; site < 500; site++) for (form = 0; form < 2; form++) {
+    file = (form ? "removed" : "silent") "/site" site ".csv"
+    print "date,drive,capacity_gb,interface,errors,reallocated,status" > file
+    for (drive = 0; drive < 2; drive++)
+      printf "2027-01-20,d%d,%d,sata,60,0,ok\n", drive, 4000 * (1 + drive % 2) > file
+    if (form) for (drive = 2; drive < 8; drive++)
+      printf "2027-01-21,d%d,%d,sata,,,removed\n", drive, 4000 * (1 + drive % 2) > file
+    close(file)
+  }
+}'
+
+"$PROGRAM" --lapse 9 spares.csv logs/*.csv silent/*.csv > report
+check lapsed "$(rows_of Lapsed | count)" 3000
+sed '/^Lapsed/,/^$/d' report > rest
+"$PROGRAM" spares.csv logs/*.csv removed/*.csv | cmp - rest
