@@ -2,8 +2,9 @@
 
 Gets spare drives onto the shelf before drives fail. It reads every site's health logs at once,
 predicts failures from rising counts, reserves a spare for each, and prints the reservations, the
-shortfalls and what to order. It can also count what's already on order, and keep a minimum on each
-site's shelf. It only reads its files, and keeps nothing between runs.
+shortfalls and what to order. It can also count what's already on order, keep a minimum on each
+site's shelf, and let a silent drive's prediction lapse. It only reads its files, and keeps nothing
+between runs.
 
     stet build
     tmp/main sample/spares.csv sample/logs/*.csv
@@ -107,11 +108,28 @@ all sites. Those spares go one at a time to the site that's then furthest below 
 ties by name. "Below minimum" lists each site that has fewer free than its minimum, even if nothing
 has to be bought for it.
 
+## Drives that go silent
+A drive that's pulled, and never logged as `removed`, keeps its last prediction for good. With
+**`--lapse DAYS`**, a prediction lapses if its drive's latest line is more than DAYS days before the
+latest date in its own site's logs. So a site whose logs are merely late loses nothing. DAYS is a
+whole number from 1 to 365, and can be given once, with or without the other options.
+
+    tmp/main --lapse 14 sample/spares.csv sample/logs/*.csv
+
+**A failure never lapses, and nor does a drive whose latest line is at or past a limit.** Those stay
+reservations or shortfalls however long they're silent, so log them as `removed` once they're pulled.
+
+After every log line has counted, the lapsed predictions are withdrawn one at a time, by site and
+then drive, and each one's spare is released as for any other withdrawal. The rest of the report,
+with the matches and minimums, is worked out from what's left. "Lapsed" comes after the shortfalls,
+and lists them in that order, so that their bays can be checked.
+
 ## How it decides
 - **A prediction** is made when, at the last week's rate, a drive will reach 100 errors or 200
   reallocated sectors within 90 days. Each later reading revises the horizon or withdraws it.
 - **A count that's at or past its limit** predicts failure in 0 days, whether it's rising, flat or
-  has just fallen, and even on the drive's first line. That's a prediction like any other.
+  has just fallen, and even on the drive's first line. That's a prediction like any other,
+  except that it never lapses.
 - **A spare** has to have the drive's capacity and interface. It comes from the drive's own site if
   one is free there, and otherwise from another.
 - **A failure** that finds no spare free takes the one whose drive is predicted to fail last.
@@ -126,6 +144,10 @@ million are past a limit, they take 15 seconds and 1.3 GB.
 
 With 100,000 shortfalls at 2,000 sites, matching 100,000 deliveries adds 4 seconds and 100 MB, and
 100,000 minimums of 10,000 add 1 second and 50 MB.
+
+A released spare searches the drives in need for its next holder, whether its drive lapsed or was
+removed. With 100,000 in need, 10,000 lapses add 2 seconds. At worst, every drive lapses and the
+spares pass from one to the next: 20,000 then take 11 seconds, and 50,000 take 90.
 
 Very many `SITE=PATH` arguments are slow to start, since each is added to the files that the program
 may read: 500 take half a second, 1,000 take 3 seconds and 2,000 take 16. Plain paths cost nothing.
@@ -170,9 +192,18 @@ That the most urgent drive's turn comes first is only tested. So are finding the
 each site's own stock and that it gets its own share, and the rows of "On order" and "Below
 minimum".
 
+**Proved of `--lapse`,** given each site's latest date:
+- The predictions that are withdrawn, and returned for "Lapsed", are just those that are dated more
+  than DAYS days before it and aren't for 0 days. So no failure lapses, and no drive that's at or
+  past a limit.
+- Every other drive keeps its need, and the very spare that it had. The pool's rules still hold.
+
+Finding each site's latest date is only tested. So are the order of the withdrawals, and that a
+prediction's date is still that of its drive's latest line when the scan ends.
+
 **Proved of the report's rows:** each drive in need is listed once, as a reservation with its own
-spare or as a shortfall. That rests on the pool alone, which the options can't change. Each site and
-kind that's short has one order, for its unmatched shortfalls and its share of the minimums.
+spare or as a shortfall. That rests on the pool alone, which orders and minimums can't change. Each
+site and kind that's short has one order, for its unmatched shortfalls and its share of the minimums.
 No report is written if the scan returns a problem. The rows' order, and turning them and the totals
 into text, are only tested.
 
@@ -181,9 +212,10 @@ includes that the same files give the same report. So is which site a log belong
 that's cut short is refused.
 - The whole command is compared with a slow model that shares none of its logic, on generated spares
   and logs. Those have removals, several logs for a site, and bays that get another kind of drive.
-  It's run with no option, each one and both, on generated deliveries and minimums.
-- On such files, "To order" is added to the deliveries and has to come back empty, and the options
-  have to leave the reservations, the shortfalls and the totals alone.
+  It's run with every combination of the options, on generated deliveries and minimums.
+- On such files, "To order" is added to the deliveries and has to come back empty, and orders and
+  minimums have to leave the reservations, the shortfalls and the totals alone. `--lapse` has to
+  leave every other drive its spare, and keep each drive that has failed or is past a limit.
 - Generated command lines mix plain, rotated and named logs. Each site's failed drive has to be
   listed once, unless the rules above refuse the logs.
 - Generated logs are cut at every byte after the header, and have to give whole readings or be
@@ -192,7 +224,8 @@ that's cut short is refused.
   ways that the disk can fail. Every event has to arrive once and in order, unless its site's
   problem is reported.
 - Concurrent scanners' replies are checked against a sequential model.
-- Scripts run the built program on named pipes, and on a million lines with 50,000 deliveries.
+- Scripts run the built program on named pipes, and on a million lines with 50,000 deliveries or
+  3,000 lapses.
 
 The proofs are about calls that return. An overflow or a bad index that the compiler can't rule out
 is checked at run time, and would end the command with 101.

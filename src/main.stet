@@ -21,8 +21,8 @@ data Options {
   orders: cli.File?,
   // how many free spares each site should have, as CSV: site,capacity_gb,interface,count
   minimum: cli.File?,
-  // withdraw a prediction if its drive's latest line is more than DAYS (1 to 365) before its
-  // site's. A drive that's at or past a limit keeps its prediction.
+  // withdraw a prediction, unless its drive is at or past a limit, if the drive's latest line is
+  // more than DAYS days before its site's latest
   lapse: lapse.Days?,
 }
 
