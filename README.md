@@ -153,63 +153,72 @@ Very many `SITE=PATH` arguments are slow to start, since each is added to the fi
 may read: 500 take half a second, 1,000 take 3 seconds and 2,000 take 16. Plain paths cost nothing.
 
 ## What's proved, and what's tested
+Each proof covers one step of the work, and starts from what that step is given. Handing one step's
+answer to the next is only tested. That includes that the pool hears of each prediction, withdrawal
+and failure once and in order, and that the options' files and dates reach the rules below.
+
 **Proved of the pool,** after any sequence of predictions, withdrawals and failures:
 - No spare is reserved for two drives, or for a drive of another capacity or interface. No serial is
   in the pool twice.
 - The free and the reserved spares add up to those that were read, which never change.
 - A withdrawal releases the drive's spare in the same step, and takes nobody else's. If another
   drive gets that spare, no drive of its kind that's still waiting is more urgent.
-- Otherwise a drive loses its spare only to an actual failure, when no free spare fits. The loser is
-  a prediction, none that holds such a spare is further off, and it's then uncovered.
+- Otherwise a drive loses its spare only to an actual failure, when no free spare fits. Of the
+  predicted drives with a spare that fits, the one that's due last loses it, and is then uncovered.
 - No drive goes without while a spare that fits is free, and no failed drive goes without while a
   prediction holds one that fits.
 - A free spare comes from the drive's own site if one there fits, and else from the first by name.
 
-These proofs are about the events that the pool is given. That it's given each one once, and in
-order, is only tested, and so is the choice between two equally urgent drives.
+The choice between two equally urgent drives is only tested.
 
-**Proved of a site's readings:** each new failure, each prediction and each end of a need gives an
-event for that drive and date, and nothing else does. A failed drive stays failed until it's removed.
-A reading is refused just when its date goes back, or its drive's capacity or interface has changed.
-An `ok` reading with at least 100 errors or 200 reallocated sectors gives a prediction of 0 days from
-its date, unless the drive has already failed. Below those limits, a horizon is the first day on
-which a given rate reaches one. That such a drive's counts lead to the right rate, and so whether
-it's predicted to fail and when, is only tested.
+**Proved of a site's log lines,** once they've been read from the file:
+- A line gives an update for the pool just when its drive newly fails, is predicted to, or stops
+  needing a spare. The update has that line's drive and date.
+- A failed drive stays failed until it's removed.
+- A line is refused as contradicting the earlier ones just when its date goes back, or its drive's
+  capacity or interface has changed.
+- An `ok` line with at least 100 errors or 200 reallocated sectors gives a prediction of 0 days from
+  its date, unless the drive has already failed.
+- Given a count's rate, its horizon is the first day on which it would reach its limit.
+- A site's logs are read to their end before it waits for any other site.
 
-**Proved of a site's scan:** it does all its reading before it first calls the pool's owner, which is
-where sites wait for each other.
+Working out the rates is only tested. So for a drive that's below both limits, whether it's
+predicted to fail, and when, isn't proved.
 
 **Proved of orders and minimums:**
 - No delivery is matched with more drives than its count, or with a drive of another kind.
-- Only shortfalls are matched, and none goes unmatched while a spare of its kind does. When its turn
-  comes, a drive gets the best that's left by the rules above.
+- Only shortfalls are matched, and none goes unmatched while a spare of its kind does.
+- Given the day that a drive is due and the logs' latest date, it gets the best spare that's left by
+  the rules above.
 - Of each kind, "To order" adds up to just what the shortfalls and the minimums still lack. Once
   that much more is on order, for any sites and dates, it's empty.
-- Given how far each site is below its minimum, what's lacking is shared out as above, and takes no
-  site past its minimum.
+- Given how far each site is below its minimum, each spare that's bought for the minimums goes to a
+  site that's then furthest below, and takes none past its minimum.
 
-That the most urgent drive's turn comes first is only tested. So are finding the logs' latest date,
-each site's own stock and that it gets its own share, and the rows of "On order" and "Below
-minimum".
+That the most urgent drive is matched first, and that a tie between sites goes by name, are only
+tested. So are each site's own stock, that its share goes in its own row of "To order", and the rows
+of "On order" and "Below minimum".
 
 **Proved of `--lapse`,** given each site's latest date:
-- The predictions that are withdrawn, and returned for "Lapsed", are just those that are dated more
-  than DAYS days before it and aren't for 0 days. So no failure lapses, and no drive that's at or
-  past a limit.
+- A prediction lapses just when it's dated more than DAYS days before that, and isn't for 0 days. So
+  no failure lapses, and no drive that's at or past a limit.
+- Each lapsed prediction is withdrawn, and listed once.
 - Every other drive keeps its need, and the very spare that it had. The pool's rules still hold.
 
-Finding each site's latest date is only tested. So are the order of the withdrawals, and that a
-prediction's date is still that of its drive's latest line when the scan ends.
+The order of the withdrawals is only tested, and so is that a prediction's date is still that of its
+drive's latest line when the logs end.
 
-**Proved of the report's rows:** each drive in need is listed once, as a reservation with its own
-spare or as a shortfall. That rests on the pool alone, which orders and minimums can't change. Each
-site and kind that's short has one order, for its unmatched shortfalls and its share of the minimums.
-No report is written if the scan returns a problem. The rows' order, and turning them and the totals
-into text, are only tested.
+**Proved of the report's rows:**
+- Each drive in need is listed once, as a reservation with its own spare or as a shortfall. Orders
+  and minimums can't change which.
+- Each site and kind with unmatched shortfalls has one row in "To order", with a spare for each.
+- No report is written once a problem has been found in a log.
 
-**Only tested,** besides those: reading the files and the command line, and the concurrency, which
-includes that the same files give the same report. So is which site a log belongs to, and that a log
-that's cut short is refused.
+The rows' order, and turning them and the totals into text, are only tested.
+
+**Only tested,** besides those: reading the files and the command line, which site a log belongs to,
+finding the logs' latest dates, refusing a log that's cut short, and that the same files give the
+same report whichever site is read fastest.
 - The whole command is compared with a slow model that shares none of its logic, on generated spares
   and logs. Those have removals, several logs for a site, and bays that get another kind of drive.
   It's run with every combination of the options, on generated deliveries and minimums.
@@ -221,7 +230,7 @@ that's cut short is refused.
 - Generated logs are cut at every byte after the header, and have to give whole readings or be
   refused.
 - Simulated scans of such logs check the pool at every step, with tasks reordered and a sample of the
-  ways that the disk can fail. Every event has to arrive once and in order, unless its site's
+  ways that the disk can fail. Every update has to arrive once and in order, unless its site's
   problem is reported.
 - Concurrent scanners' replies are checked against a sequential model.
 - Scripts run the built program on named pipes, and on a million lines with 50,000 deliveries or
