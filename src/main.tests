@@ -1157,3 +1157,28 @@ test "--lapse takes one whole number from 1 to 365, and the help shows it" with 
     expect run_command("--help").stdout.contains("--lapse DAYS")
   })
 }
+
+test "ditto marks don't hide a failed drive" with scenarios {
+  ams = """
+    date,drive,capacity_gb,interface,errors,reallocated,status,note
+    2027-01-06,bay-1,4000,sata,0,0,ok,checked
+    2027-01-06,bay-2,4000,sata,0,0,ok,"
+    2027-01-06,bay-3,4000,sata,,,failed,"
+
+    """
+  expect run_with([("spares.csv", one_spare), ("ams.csv", ams)], "spares.csv ams.csv")
+    == CommandResult { exit_code: 1, stderr: "spare-pool: ams.csv:3: a quote isn't closed\n" }
+}
+
+test "ditto marks don't hide a spare" with scenarios {
+  spares = """
+    site,serial,capacity_gb,interface,note
+    ams,S1,4000,sata,"new, boxed"
+    ams,S2,4000,sata,"3.5"" WD"
+    ams,S3,4000,sata,"
+    ams,S4,4000,sata,"
+
+    """
+  expect run_with([("spares.csv", spares), ("ams.csv", failure_log)], "spares.csv ams.csv")
+    == CommandResult { exit_code: 1, stderr: "spare-pool: spares.csv:4: a quote isn't closed\n" }
+}
