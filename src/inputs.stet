@@ -129,6 +129,9 @@ fn each_row<Row: csv.Csv + Owned, E>(
   var rows = csv.named_line_reader(',')
   var input = io.reader(path) catch e { fail unreadable(e) }
   loop {
+    // No line is swallowed by a cell on an earlier one.
+    invariant not rows.is_mid_row()
+
     start = input.position()
     line = (input.read_line() catch e { fail unreadable(e) }) else break
     has_ending = input.position() - start > line.size

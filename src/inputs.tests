@@ -187,3 +187,68 @@ test complaint_about_second_minimum {
   "fra,4000,sata,0"     => "min.csv:3: count: must be 1 to 10000"
   "fra,4000,sata,10001" => "min.csv:3: count: must be 1 to 10000"
 }
+
+table Note    | cell: Str        | is_whole: Bool {
+  blank       | ""               | true
+  plain       | "checked"        | true
+  empty       | "\"\""           | true
+  with_comma  | "\"new, boxed\"" | true
+  with_quote  | "\"3.5\"\" WD\"" | true
+  ditto       | "\""             | false
+  opened      | "\"see below"    | false
+  left_open   | "\"3.5\"\""      | false
+  only_closed | "see above\""    | false
+}
+
+type Input = spares | deliveries | minimums | log
+
+fn Input.header(self) -> Str {
+  match self {
+    :spares => spares_header.trim()
+    :deliveries => orders_header.trim()
+    :minimums => minimum_header.trim()
+    :log => log_header.trim()
+  }
+}
+
+fn Input.row(self, number: Int) -> Text {
+  match self {
+    :spares => "ams,S{number},4000,sata"
+    :deliveries => "PO-{number},ams,4000,sata,1,2027-01-10"
+    :minimums => "site{number},4000,sata,1"
+    :log => "2027-01-01,bay-{number},4000,sata,,,failed"
+  }
+}
+
+fn Input.count_rows(self, text: Str) -> Int {
+  match self {
+    :spares => spares_in(text).size
+    :deliveries => deliveries_in(text).size
+    :minimums => minimums_in(text).size
+    :log => readings_in(text).size
+  }
+}
+
+test "in any file, each line is a row, or the first with an unpaired quote is refused" (
+  input: Input,
+  heading: Note,
+  notes: List<Note>,
+  is_note_first: Bool,
+  has_crlf: Bool,
+) {
+  all_notes = [heading] + notes
+  var text = ""
+  for at, note in all_notes {
+    cells: Text = if at == 0 { input.header() } else { input.row(at) }
+    text.add(if is_note_first { "{note.cell},{cells}" } else { "{cells},{note.cell}" })
+    text.add(if has_crlf { "\r\n" } else { "\n" })
+  }
+
+  first_unpaired = all_notes.find_where(note => not note.is_whole)
+  rows = input.count_rows(text) catch BadInput(bad) {
+    expect first_unpaired is some(at) and bad.message.contains(".csv:{at + 1}: ")
+    return
+  }
+
+  expect first_unpaired is none and rows == notes.size
+}
