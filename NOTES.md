@@ -28,6 +28,7 @@
     line of totals.
 14. No delivery is matched with more drives than its count, or with a drive of another kind.
 15. `--lapse` never takes a spare from a failed drive, or from one whose prediction hasn't lapsed.
+16. No line is swallowed by a cell on an earlier line.
 
 ## Other rules
 - A spare may go to another site.

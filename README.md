@@ -35,6 +35,9 @@ The first file lists the spares on hand, and the rest are logs. All are CSV with
     site,serial,capacity_gb,interface
     ams,SP-101,4000,sata
 
+In every file, a quoted cell has to close on the line where it opens. So a note can't span lines,
+and a ditto mark (`"`) is refused.
+
 Take a spare off this list once you've fitted it. A failed drive needs a spare until its log says
 that it was removed, and a spare that's still listed then is offered to another drive.
 

@@ -150,9 +150,11 @@ fn each_row<Row: csv.Csv + Owned, E>(
       :need_input => {}
       :invalid(reason) => fail bad_line(path, rows.error_line(), "{reason.message()}")
     }
-  }
 
-  if rows.end() is :invalid(reason) { fail bad_line(path, rows.error_line(), "{reason.message()}") }
+    if rows.end() is :invalid(reason) {
+      fail bad_line(path, rows.error_line(), "{reason.message()}")
+    }
+  }
 
   // Without this, a file that's empty or isn't ours would pass for one with nothing to report.
   for column in csv.column_names<Row>() {

@@ -89,7 +89,7 @@ fn Column.cell(self, health: Health) -> Text {
       :failed => "failed"
       :removed => "removed"
     }
-    :note => "\"two\nlines\""
+    :note => "\"rack 2, 3.5\"\" WD\""
   }
 }
 
