@@ -65,6 +65,15 @@ line of the site's earlier logs. A named one may begin on the date that the one 
 That leaves one limit. Two sites' logs with one file name, where the second begins after the first
 ends, pass for one site's unless they're named.
 
+If a log is replaced or gets shorter during a run, as when it's rotated, the report is on what it
+held before, or else the log is named as bad input, and the command can be run again. A log that's
+only added to is read as far as it went when its turn came. These rotations can't be noticed:
+- One that's half done when the run begins, such as a log that's been copied and not yet cut back.
+- One that leaves the same file, no shorter, with the same first and last 4 KB of what it had. So a
+  log that had only its header, and is cut back to that, passes for one that was added to.
+- One that leaves the same file, no shorter, before its site is first read. That's just after the
+  spares and the options' files. A new file can count as the same if the old one was deleted first.
+
 The exit code is 0 for a report, even one with shortfalls, 1 for a file that's unreadable or invalid,
 2 for a wrong command line and 3 if the report couldn't be written. Bad input gives no report.
 

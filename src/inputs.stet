@@ -4,6 +4,7 @@ import io
 import time
 import ./drives { Delivery, Gigabytes, Item, Kind, Minimums, Quantity, Spare }
 import ./fleet { Health, Reading }
+import ./marks { Mark }
 import ./trend { Count }
 
 // A file that can't be read or makes no sense. The message names the file.
@@ -11,7 +12,7 @@ pub data BadInput { message: Text }
 
 type Name = Text where not it.is_empty(), "can't be blank"
 type Status = ok | failed | removed
-type FileType = list | log
+type FileType = list | log(Mark)
 
 data SpareRow { site: Name, serial: Name, capacity_gb: Gigabytes, interface: Name }
 SpareRow is csv.Csv
@@ -96,8 +97,8 @@ pub fn read_minimums(path: Path) -> Minimums {
 }
 
 // Calls `handle` with each line's number and reading, as the log is read.
-pub fn each_reading<E>(path: Path, handle: fn(Int, Reading) fails E | BadInput) {
-  each_row<LogRow>(path, :log, (line, row) => {
+pub fn each_reading<E>(path: Path, mark: Mark, handle: fn(Int, Reading) fails E | BadInput) {
+  each_row<LogRow>(path, :log(mark), (line, row) => {
     health = row.health() else fail bad_line(path, line, "a drive that's ok needs both counts")
     kind = kind_of(row.capacity_gb, row.interface)
     handle(line, Reading { date: row.date, drive: row.drive, kind, health })
@@ -118,7 +119,7 @@ fn LogRow.health(self) -> Health? {
 
 // A log may be half written. Part of a count passes for a whole one, but part of a status doesn't.
 fn FileType.needs_line_ending(self, columns: [Text]) -> Bool {
-  self is :log and columns.last()?.trim() != "status"
+  self is :log(_) and columns.last()?.trim() != "status"
 }
 
 fn each_row<Row: csv.Csv + Owned, E>(
@@ -126,8 +127,10 @@ fn each_row<Row: csv.Csv + Owned, E>(
   file_type: FileType,
   handle: fn(Int, Row) fails E | BadInput,
 ) {
-  var rows = csv.named_line_reader(',')
-  var input = io.reader(path) catch e { fail unreadable(e) }
+  file = io.open(path) catch e { fail unreadable(e) }
+  if file_type is :log(mark) { mark.check(path, file) }
+
+  var rows = csv.named_line_reader(','), input = file.reader()
   loop {
     // No line is swallowed by a cell on an earlier one.
     invariant not rows.is_mid_row()
@@ -156,6 +159,9 @@ fn each_row<Row: csv.Csv + Owned, E>(
     }
   }
 
+  // A log that was cut back while it was read may have grown again, so that no read came up short.
+  if file_type is :log(mark) { mark.check(path, file) }
+
   // Without this, a file that's empty or isn't ours would pass for one with nothing to report.
   for column in csv.column_names<Row>() {
     if not rows.names.any(name => name.trim() == column) {
@@ -164,4 +170,4 @@ fn each_row<Row: csv.Csv + Owned, E>(
   }
 }
 
-fn unreadable(failure: io.Error) -> BadInput { BadInput { message: failure.unquoted() } }
+pub fn unreadable(failure: io.Error) -> BadInput { BadInput { message: failure.unquoted() } }

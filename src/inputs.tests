@@ -14,7 +14,8 @@ fn spares_in(text: Str) -> List<Spare> {
 fn readings_in(text: Str) -> List<Reading> {
   io.save("ams.csv", text)
   var readings = List<Reading>()
-  each_reading("ams.csv", (_, reading) => readings.push(reading))
+  mark = Mark.new("ams.csv", io.stat("ams.csv"))
+  each_reading("ams.csv", mark, (_, reading) => readings.push(reading))
   readings
 }
 

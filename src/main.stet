@@ -36,6 +36,8 @@ Options is cli.Cli {
   lapse as "--lapse DAYS"
 }
 
+data LogArgument { site: Text, path: Path, is_named: Bool }
+
 // Splits SITE=PATH. Returns none for a plain path, which has no = before its first /.
 fn split_named(argument: Str) -> (Str, Str)? {
   (site, path) = argument.cut('=')
@@ -51,17 +53,16 @@ fn site_of(path: Str) -> Str? {
   site
 }
 
-// Returns the log that an argument gives, with its site.
-fn log_of(argument: cli.File) -> (Text, SiteLog) {
+fn log_of(argument: cli.File) -> LogArgument {
   if split_named(argument.text()) is some((site, path_text)) {
     if site.is_empty() { fail wrong_log(argument, "has no SITE before its =") }
     path = Path.read(path_text) else fail wrong_log(argument, "has no PATH after its =")
-    return (site, SiteLog { path, is_named: true })
+    return LogArgument { site, path, is_named: true }
   }
 
   site = site_of(argument.text())
     else fail wrong_log(argument, "isn't called SITE.csv, so give it as SITE=PATH")
-  (site, SiteLog { path: argument.path(), is_named: false })
+  LogArgument { site, path: argument.path(), is_named: false }
 }
 
 fn wrong_log(argument: cli.File, reason: Str) -> cli.Error {
@@ -70,14 +71,12 @@ fn wrong_log(argument: cli.File, reason: Str) -> cli.Error {
 
 // The limits' `args` only allows a path that's a whole argument. So the logs are read as a config,
 // which allows each PATH of a SITE=PATH too, and no other file.
-fn given_sites() -> List<SiteLogs> {
-  settings.load(() => group_by_site(cli.given<Options>().logs))
-}
+fn given_logs() -> List<LogArgument> { settings.load(() => cli.given<Options>().logs.map(log_of)) }
 
-fn group_by_site(arguments: [cli.File]) -> List<SiteLogs> {
+fn group_by_site(arguments: [LogArgument]) -> List<SiteLogs> {
   var sites = Map<Text, SiteLogs>()
-  for argument in arguments {
-    (site, log) = log_of(argument)
+  for LogArgument { site, path, is_named } in arguments {
+    log = SiteLog.new(path, is_named)
     sites.get_or_insert(site, SiteLogs { site, logs: [] }).logs.push(log)
   }
 
@@ -95,7 +94,10 @@ fn main() -> u8 {
   }
 
   options = cli.read<Options>("spare-pool", reject_repeats: true) catch e { return cli.report(e) }
-  sites = given_sites() catch e { return cli.report(e) }
+  arguments = given_logs() catch e { return cli.report(e) }
+
+  // The logs are found before anything is read, since they may be rotated meanwhile.
+  sites = group_by_site(arguments)
   var spares = Pool.new(inputs.read_spares(options.spares.path()) catch e { return complain(e) })
   deliveries = options.orders.map(file => inputs.read_deliveries(file.path())) catch e {
     return complain(e)

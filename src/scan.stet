@@ -6,10 +6,16 @@ import server/mailbox
 import ./drives { Event, Spare }
 import ./fleet { Fleet }
 import ./inputs { BadInput }
+import ./marks { Mark }
 import ./owner { Inbox }
 
 // A log is named if the user said which site's it is. Otherwise only its file's name says so.
-pub data SiteLog { path: Path, is_named: Bool }
+pub data SiteLog { path: Path, is_named: Bool, at_start: io.Stat? }
+
+// Notes which file the path leads to now. If that can't be told, reading the log will say why.
+pub fn SiteLog.new(path: Path, is_named: Bool) -> SiteLog {
+  SiteLog { path, is_named, at_start: io.stat(path) catch _ { none } }
+}
 
 // A site's logs, oldest first.
 pub data SiteLogs { site: Text, logs: List<SiteLog> }
@@ -57,11 +63,16 @@ fn scan_site(site: SiteLogs) -> SiteFindings {
 // Adds the site's events to `events`, as far as its first problem.
 fn read_site(given: SiteLogs, edit events: List<Event>) -> SiteFindings {
   SiteLogs { site, logs } = given
+
+  // Marking a log reads from it, so it's left to the site's own task, where it holds up no other.
+  log_marks = logs.map(log => Mark.new(log.path, log.at_start))
   var fleet = Fleet.new(site)
-  for SiteLog { path, is_named } in logs {
+  for at, log in logs {
+    SiteLog { path, is_named, .. } = log
+
     // Logs that only share a file name, and that overlap in time, may well be two sites'.
     var must_follow = if is_named { none } else { copy fleet.last_date }
-    inputs.each_reading(path, (line, reading) => {
+    inputs.each_reading(path, log_marks[at], (line, reading) => {
       if must_follow.take() is some(ended) and reading.date <= ended {
         reason = "this log doesn't begin after the earlier logs of site {site}"
         fail inputs.bad_line(path, line, "{reason}. Give each log as SITE=PATH, oldest first")

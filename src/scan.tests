@@ -53,7 +53,7 @@ fn WatchedPool.holders(self) -> List<Text> {
 with Watched = WatchedPool.new(stock), Fs, Disk, FileInfo, FileControl = FakeDisk.new()
 
 fn named(site: Str, paths: [Path]) -> SiteLogs {
-  SiteLogs { site, logs: paths.map(path => SiteLog { path, is_named: true }) }
+  SiteLogs { site, logs: paths.map(path => SiteLog.new(path, is_named: true)) }
 }
 
 fn site_with(site: Str, lines: Str) -> SiteLogs {
