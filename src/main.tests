@@ -1262,3 +1262,28 @@ test "whenever logs are rotated, the report is on what they held, or a log is na
 }
 
 const last_file_operation = 70
+
+test "a log that's given twice doesn't drop a failing drive" with scenarios {
+  files: List<(Str, [u8])> = [
+    ("spares.csv", one_spare),
+    ("old.log", log_header + "2027-01-01,bay-1,4000,sata,0,0,ok\n"),
+    (
+      "new.log",
+      log_header + "2027-01-08,bay-1,4000,sata,0,100,ok\n2027-01-08,bay-1,4000,sata,0,101,ok\n",
+    ),
+  ]
+  command = "spares.csv ams=old.log ams=new.log"
+  expect run_with(files, command).stdout.contains("predicted 7 days from 2027-01-08")
+  expect run_with(files, "{command} ams=./new.log") == CommandResult {
+    exit_code: 1,
+    stderr: "spare-pool: ./new.log: this log was already given, as new.log\n",
+  }
+}
+
+test "one log can't be two sites'" with scenarios {
+  files: List<(Str, [u8])> = [("spares.csv", one_spare), ("ams.csv", failure_log)]
+  expect run_with(files, "spares.csv ams.csv fra=ams.csv") == CommandResult {
+    exit_code: 1,
+    stderr: "spare-pool: ams.csv: this log was already given, as ams.csv\n",
+  }
+}
