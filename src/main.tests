@@ -1,4 +1,5 @@
 // These tests run the real main on a simulated machine.
+import file_details
 import io
 import sim
 import server/scenarios {
@@ -1286,4 +1287,57 @@ test "one log can't be two sites'" with scenarios {
     exit_code: 1,
     stderr: "spare-pool: ams.csv: this log was already given, as ams.csv\n",
   }
+}
+
+type Route = direct | dotted | roundabout | symlink | hard_link | linked_folder
+
+// One of a few files with the same contents. With no site, it's given as a plain path.
+data Mention { file: Few, route: Route, site: Site? }
+type Mentions = List<Mention> where 1 <= it.size <= 5
+
+fn Mention.path(self) -> Text {
+  match @route {
+    :direct => "{@file}/ams.csv"
+    :dotted => "./{@file}/ams.csv"
+    :roundabout => "{@file}/../{@file}/ams.csv"
+    :symlink => "{@file}/fra.csv"
+    :hard_link => "{@file}/lon.csv"
+    :linked_folder => "{@file}/here/ams.csv"
+  }
+}
+
+test "the first log whose file was already given is refused, by any path and for any site" (
+  mentions: Mentions,
+) with scenarios {
+  scenarios.run(main, autostart: false, () => {
+    write_file("spares.csv", one_spare)
+    for file in 0..=3 {
+      write_file("{file}/ams.csv", log_header)
+      main_host()
+        .run_function(
+          () => {
+            file_details.make_symlink("ams.csv", "./{file}/fra.csv")
+            file_details.make_hard_link("./{file}/ams.csv", "./{file}/lon.csv")
+            file_details.make_symlink(".", "./{file}/here")
+          } catch e {
+            panic("{e}")
+          }
+        )
+    }
+
+    arguments = mentions.map(log => (log.site.map(site => "{site.name}=") else "") + log.path())
+    run = run_command("spares.csv {arguments.join(" ")}")
+    var given = Set<Int>()
+    for log in mentions {
+      if given.has(log.file) {
+        expect run.exit_code == 1 and run.stdout.is_empty()
+        expect run.stderr.starts_with("spare-pool: {log.path()}: this log was already given")
+        return
+      }
+
+      given.add(log.file)
+    }
+
+    expect run.exit_code == 0
+  })
 }
