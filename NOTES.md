@@ -29,7 +29,8 @@
 14. No delivery is matched with more drives than its count, or with a drive of another kind.
 15. `--lapse` never takes a spare from a failed drive, or from one whose prediction hasn't lapsed.
 16. No line is swallowed by a cell on an earlier line.
-17. No report takes a log's replacement for the log. README.md gives what can't be noticed.
+17. No log counts twice, and no report takes a log's replacement for the log. README.md gives the
+    rotations that can't be noticed.
 
 ## Other rules
 - A spare may go to another site.
@@ -56,6 +57,7 @@
 - An interface's case doesn't matter, and a site's, a drive's, a serial's and an order's does.
 - Columns may be in any order, and extra ones are ignored. A file with no header is an error.
 - A log that isn't there when the run begins is an error, even if it appears before its turn.
+- A log that's given twice is found before any file is read, and only the first such is named.
 - Any log line can make a delivery overdue, even a healthy drive's at another site. If the logs have
   no lines, nothing is overdue.
 - What's to be ordered for a shortfall isn't part of its site's stock.

@@ -62,8 +62,13 @@ A site can have several logs, in either form, given oldest first: `dec/ams.csv j
 `ams=ams.csv.1 ams=ams.csv`. One that's given by a plain path has to begin on a later date than any
 line of the site's earlier logs. A named one may begin on the date that the one before ended.
 
-That leaves one limit. Two sites' logs with one file name, where the second begins after the first
-ends, pass for one site's unless they're named.
+Giving one file as a log twice is bad input, by any path or link and for any sites. That leaves
+these limits:
+- **Dated logs have to be named.** A plain path like `ams-2027-01-05.csv` is a site of its own, so
+  its counts aren't compared with the next day's. Give it as `ams=ams-2027-01-05.csv`.
+- A copy of a log counts as another log.
+- Two sites' logs with one file name, where the second begins after the first ends, pass for one
+  site's unless they're named.
 
 If a log is replaced or gets shorter during a run, as when it's rotated, the report is on what it
 held before, or else the log is named as bad input, and the command can be run again. A log that's

@@ -73,10 +73,18 @@ fn wrong_log(argument: cli.File, reason: Str) -> cli.Error {
 // which allows each PATH of a SITE=PATH too, and no other file.
 fn given_logs() -> List<LogArgument> { settings.load(() => cli.given<Options>().logs.map(log_of)) }
 
+// Refuses a file that's given twice, by whatever path, since its lines would count twice.
 fn group_by_site(arguments: [LogArgument]) -> List<SiteLogs> {
-  var sites = Map<Text, SiteLogs>()
+  var sites = Map<Text, SiteLogs>(), paths_by_file = Map<(Int, Int), Path>()
   for LogArgument { site, path, is_named } in arguments {
     log = SiteLog.new(path, is_named)
+    if log.at_start is some(stat)
+        and paths_by_file.put((stat.device, stat.inode), path) is some(earlier) {
+      fail BadInput {
+        message: "{path.display()}: this log was already given, as {earlier.display()}",
+      }
+    }
+
     sites.get_or_insert(site, SiteLogs { site, logs: [] }).logs.push(log)
   }
 
@@ -97,7 +105,7 @@ fn main() -> u8 {
   arguments = given_logs() catch e { return cli.report(e) }
 
   // The logs are found before anything is read, since they may be rotated meanwhile.
-  sites = group_by_site(arguments)
+  sites = group_by_site(arguments) catch e { return complain(e) }
   var spares = Pool.new(inputs.read_spares(options.spares.path()) catch e { return complain(e) })
   deliveries = options.orders.map(file => inputs.read_deliveries(file.path())) catch e {
     return complain(e)
