@@ -1341,3 +1341,109 @@ test "the first log whose file was already given is refused, by any path and for
     expect run.exit_code == 0
   })
 }
+
+test "a dead drive that gives no size has the one from its earlier line, in a copied log too"
+    with scenarios {
+  log = """
+    date,drive,capacity_gb,interface,errors,reallocated,status,note
+    2027-01-05,bay-1,4000,sata,0,0,ok,"rack 2, 3.5"" WD"
+    2027-01-06,bay-1,0,sata,,,failed,""
+
+    """
+  files: List<(Str, [u8])> = [
+    ("spares.csv", spares_header + "ams,S1,4000,sata\n"),
+    ("ams.csv", log),
+    ("copy.log", log),
+  ]
+  expect run_with(files, "spares.csv ams.csv fra=copy.log") == CommandResult {
+    stdout: """
+      Reservations:
+      SITE  DRIVE  GB    INTERFACE  STATUS                SPARE  FROM
+      ams   bay-1  4000  sata       failed on 2027-01-06  S1     ams
+
+      Shortfalls (uncovered drives):
+      SITE  DRIVE  GB    INTERFACE  STATUS
+      fra   bay-1  4000  sata       failed on 2027-01-06
+
+      To order:
+      SITE  GB    INTERFACE  COUNT
+      fra   4000  sata       1
+
+      Spares: 1 on hand, 1 reserved, 0 free
+
+      """,
+  }
+}
+
+test "a kind carries over from an earlier log, and an unknown drive's removal gives just its date"
+    with scenarios {
+  december = log_header + """
+    2026-12-28,bay-1,4000,sata,0,0,ok
+    2026-12-28,bay-2,4000,sata,120,0,ok
+    2026-12-28,bay-3,4000,sata,60,0,ok
+    2026-12-29,bay-3,4000,sata,61,0,ok
+
+    """
+  january = log_header + """
+    2027-01-02,bay-1,,,,,failed
+    2027-01-03,bay-2,,,,,removed
+    2027-01-04,bay-2,8000,sas,0,0,ok
+    2027-01-05,bay-2,8000,,,,failed
+    2027-01-06,bay-9,0,,,,removed
+
+    """
+  files: List<(Str, [u8])> = [
+    ("spares.csv", spares_header + "ams,S1,4000,sata\nams,S2,8000,sas\n"),
+    ("dec.log", december),
+    ("jan.log", january),
+  ]
+  expect run_with(files, "--lapse 7 spares.csv ams=dec.log ams=jan.log") == CommandResult {
+    stdout: """
+      Reservations:
+      SITE  DRIVE  GB    INTERFACE  STATUS                SPARE  FROM
+      ams   bay-1  4000  sata       failed on 2027-01-02  S1     ams
+      ams   bay-2  8000  sas        failed on 2027-01-05  S2     ams
+
+      Shortfalls (uncovered drives): none
+
+      Lapsed:
+      SITE  DRIVE  GB    INTERFACE  STATUS
+      ams   bay-3  4000  sata       predicted 39 days from 2026-12-29
+
+      To order: none
+
+      Spares: 2 on hand, 2 reserved, 0 free
+
+      """,
+  }
+}
+
+test "a failed drive doesn't get its size from before a removal" with scenarios {
+  ams = log_header + """
+    2027-01-04,bay-1,4000,sata,0,0,ok
+    2027-01-05,bay-1,,,,,removed
+    2027-01-06,bay-1,0,sata,,,failed
+
+    """
+  expect run_with([("spares.csv", one_spare), ("ams.csv", ams)], "spares.csv ams.csv")
+    == CommandResult {
+      exit_code: 1,
+      stderr: "spare-pool: ams.csv:4: the drive's capacity or interface is missing, and no "
+        + "earlier line gives it\n",
+    }
+}
+
+test "an interface that's given has to match, though the size is left out" with scenarios {
+  ams = log_header + """
+    2027-01-04,bay-1,4000,sata,0,0,ok
+    2027-01-05,bay-1,0,SATA,,,failed
+    2027-01-06,bay-1,0,sas,,,removed
+
+    """
+  expect run_with([("spares.csv", one_spare), ("ams.csv", ams)], "spares.csv ams.csv")
+    == CommandResult {
+      exit_code: 1,
+      stderr: "spare-pool: ams.csv:4: the drive's capacity or interface has changed, but it was "
+        + "never removed\n",
+    }
+}
