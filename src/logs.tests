@@ -18,13 +18,30 @@ table Entry | errors: Int | reallocated: Int | status: Str {
   removed   | 0           | 0                | "removed"
 }
 
+// What a line that isn't `ok` has in place of its drive's capacity and interface.
+table Gap      | capacity: Str? | interface: Str? {
+  whole        | none           | none
+  blank_size   | ""             | none
+  zero_size    | "0"            | none
+  no_interface | none           | ""
+  neither      | ""             | ""
+}
+
 // If the bay is empty, it gets a drive of the kind that `like` starts with.
-pub data Line { site: Site, bay: Bay, on: Few, entry: Entry, like: Bay, starts_a_log: Bool }
+pub data Line {
+  site: Site,
+  bay: Bay,
+  on: Few,
+  entry: Entry,
+  like: Bay,
+  gap: Gap,
+  starts_a_log: Bool,
+}
 
 // Generated lines are up to 12 days apart, in steps of 4.
 pub type LapseDays = Int where 1 <= it <= 12
 
-data Row { day: Int, drive: Drive, entry: Entry, starts_a_log: Bool = false }
+data Row { day: Int, drive: Drive, entry: Entry, gap: Gap = :whole, starts_a_log: Bool = false }
 
 // Every site's lines, in the order in which they count.
 pub type Logs { rows: List<Row> }
@@ -44,10 +61,12 @@ pub fn Logs.new(lines: [Line]) -> Logs {
     ) else panic("each bay has a first reading")
     kind = if last.entry is :removed { line.like.drive(line.site).kind } else { last.drive.kind }
     drive = Drive { ..last.drive, kind }
+    may_have_gap = line.entry is :removed or (line.entry is :failed and last.entry is not :removed)
     rows.push(Row {
       day: 2 + line.on * 4,
       drive,
       entry: line.entry,
+      gap: if may_have_gap { line.gap } else { :whole },
       starts_a_log: line.starts_a_log,
     })
   }
@@ -62,10 +81,11 @@ pub fn Logs.latest_date(self) -> time.Date {
 // Returns the text of each of a site's logs, oldest first.
 pub fn Logs.files_of(self, site: Site) -> List<Text> {
   var files: List<Text> = [log_header]
-  for Row { day: number, drive, entry, starts_a_log } in @rows {
+  for Row { day: number, drive, entry, gap, starts_a_log } in @rows {
     if drive.site != site.name { continue }
     if starts_a_log { files.push(log_header) }
-    kind = "{drive.kind.capacity_gb},{drive.kind.interface}"
+    capacity = "{drive.kind.capacity_gb}"
+    kind = "{gap.capacity else capacity},{gap.interface else drive.kind.interface}"
     counts = if entry.status == "ok" { "{entry.errors},{entry.reallocated}" } else { "," }
     files[files.size - 1].add("{day(number)},{drive.name},{kind},{counts},{entry.status}\n")
   }

@@ -1447,3 +1447,62 @@ test "an interface that's given has to match, though the size is left out" with 
         + "never removed\n",
     }
 }
+
+table SizeCell | cell: Str | gives: Str? {
+  small        | "4000"    | "4000"
+  large        | "8000"    | "8000"
+  blank        | ""        | none
+  zero         | "0"       | none
+}
+
+table InterfaceCell | cell: Str | gives: Str? {
+  sata              | "sata"    | "sata"
+  sas               | "SAS"     | "sas"
+  blank             | " "       | none
+}
+
+type StatusCell = ok | failed | removed
+data BayLine { size: SizeCell, interface: InterfaceCell, status: StatusCell }
+
+test "whatever a bay's lines leave out, a failed drive's spare is of the kind that they gave" (
+  lines: List<BayLine>,
+) with scenarios {
+  spares = spares_header
+    + ["4000,sata", "4000,sas", "8000,sata", "8000,sas"]
+      .map(kind => "ams,{kind.replace(",", "-")},{kind}\n")
+      .join("")
+  scenarios.run(main, autostart: false, files: [("spares.csv", spares)], () => {
+    // `log` has the lines that were accepted, and `in_bay` those since the last removal.
+    var log: Text = log_header, in_bay = List<BayLine>()
+    for line in lines {
+      text = "2027-01-06,a,{line.size.cell},{line.interface.cell},0,0,{line.status.name}\n"
+      write_file("ams.csv", log + text)
+
+      about_drive = in_bay + [line]
+      sizes = Set.of(about_drive.filter_map(given => given.size.gives)).keys()
+      interfaces = Set.of(about_drive.filter_map(given => given.interface.gives)).keys()
+      is_valid = match line.status {
+        :ok if line.size.gives is none or line.interface.gives is none => false
+        :ok | :failed => sizes.size == 1 and interfaces.size == 1
+        :removed => sizes.size <= 1 and interfaces.size <= 1
+      }
+
+      if not is_valid {
+        run = run_command("spares.csv ams.csv")
+        expect run.exit_code == 1 and run.stdout.is_empty()
+        expect run.stderr.starts_with("spare-pool: ams.csv:{log.lines().size + 1}: ")
+        continue
+      }
+
+      log.add(text)
+      in_bay = if line.status is :removed { [] } else { about_drive }
+      reserved = rows_of(report_lines("spares.csv ams.csv"), "Reservations")
+      if in_bay.any(earlier => earlier.status is :failed) {
+        (size, interface) = (sizes[0], interfaces[0])
+        expect reserved == ["ams a {size} {interface} failed on 2027-01-06 {size}-{interface} ams"]
+      } else {
+        expect reserved.is_empty()
+      }
+    }
+  })
+}
