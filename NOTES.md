@@ -31,6 +31,8 @@
 16. No line is swallowed by a cell on an earlier line.
 17. No log counts twice, and no report takes a log's replacement for the log. README.md gives the
     rotations that can't be noticed.
+18. A failed drive's spare matches the capacity and interface that its log gave, even if its `failed`
+    line gives neither.
 
 ## Other rules
 - A spare may go to another site.

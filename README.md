@@ -49,6 +49,11 @@ A log's lines are in order of date.
 `errors` and `reallocated` are the drive's running totals. `status` is `ok`, `failed`, or `removed`
 once the drive is out of service and needs no spare. Only an `ok` line needs the two counts.
 
+A dead drive often can't give its size. So on a `failed` or `removed` line, a blank or 0 capacity,
+or a blank interface, means the one on the drive's earlier lines, since any removal. A value that's
+given still has to match. If there's no such earlier line, a `failed` line that leaves one out is
+bad input, and a `removed` line counts only for its date.
+
 A log whose last reading has no line ending is refused, since it may be half written. The exception
 is one whose last column is `status`, where a cut can't pass for a whole line.
 

@@ -1,18 +1,31 @@
 // Follows one site's drives through its log, and says when their need for a spare changes.
 import time
-import ./drives { Drive, Event, Horizon, Kind, Need }
+import ./drives { Drive, Event, Gigabytes, Horizon, Kind, Need }
 import ./trend { Count, Trend }
 
 const error_limit = 100
 const reallocated_limit = 200
 
 pub type Health = working(errors: Count, reallocated: Count) | failed | removed
-pub data Reading { date: time.Date, drive: Text, kind: Kind, health: Health }
+pub data Reading { date: time.Date, drive: Text, kind: GivenKind, health: Health }
+
+// As much of its drive's kind as a line gives. The rest is as on the drive's earlier lines.
+pub data GivenKind { capacity_gb: Gigabytes?, interface: Text? }
+
+fn GivenKind.whole(self) -> Kind? {
+  Kind { capacity_gb: try @capacity_gb, interface: try @interface }
+}
+
+fn GivenKind.fits(self, kind: Kind) -> Bool {
+  (@capacity_gb is none or @capacity_gb == kind.capacity_gb)
+    and (@interface is none or @interface == kind.interface)
+}
 
 // A reading that doesn't fit with the earlier ones.
 pub table Contradiction | message: Str {
   out_of_order          | "the date is earlier than the one before it"
   kind_changed          | "the drive's capacity or interface has changed, but it was never removed"
+  kind_unknown          | "the drive's capacity or interface is missing, and no earlier line gives it"
 }
 
 type Stage = healthy | predicted | failed
@@ -32,15 +45,24 @@ spec fn Fleet.stage_of(self, name: Text) -> Stage { @drives.get(name)?.stage els
 pub fn Fleet.observe(edit self, reading: Reading) -> Event? {
   spec was = old @stage_of(reading.drive)
 
-  // A reading is refused just when its date goes back, or its drive is known as another kind.
+  // What the line gives, or else what the drive's earlier lines did.
+  spec known = (old @drives).get(reading.drive)?.kind
+  spec capacity_gb = reading.kind.capacity_gb else known?.capacity_gb
+  spec interface = reading.kind.interface else known?.interface
+
+  // A reading is refused just when its date goes back, its drive is known as another kind, or it
+  // isn't a removal and its drive's kind can't be told.
   claim fails
     == (((old @last_date) is some(last) and reading.date < last)
-      or ((old @drives).get(reading.drive) is some(known) and known.kind != reading.kind))
+      or (known is some(kind) and (capacity_gb != kind.capacity_gb or interface != kind.interface))
+      or (reading.health is not :removed and (capacity_gb is none or interface is none)))
 
   // The next reading is checked against this one, even if the drive is healthy.
   claim if succeeds { @last_date == reading.date }
   claim if succeeds and reading.health is not :removed {
-    @drives.get(reading.drive)?.kind == reading.kind
+    @drives.get(reading.drive) is some(now)
+      and capacity_gb == now.kind.capacity_gb
+      and interface == now.kind.interface
   }
 
   // A drive has failed from the line that says so until it's removed, and then it needs nothing.
@@ -61,7 +83,10 @@ pub fn Fleet.observe(edit self, reading: Reading) -> Event? {
 
   claim if succeeds and result is some(event) {
     event.date == reading.date
-      and event.drive == Drive { site: @site, name: reading.drive, kind: reading.kind }
+      and event.drive.site == @site
+      and event.drive.name == reading.drive
+      and capacity_gb == event.drive.kind.capacity_gb
+      and interface == event.drive.kind.interface
       and match @stage_of(reading.drive) {
         :healthy => event.need is none
         :predicted => event.need is some(:predicted(on, _)) and on == reading.date
@@ -82,17 +107,19 @@ pub fn Fleet.observe(edit self, reading: Reading) -> Event? {
     other == reading.drive or identical(@drives.get(other), (old @drives).get(other))
   }
 
-  Reading { date, drive: name, kind, health } = reading
+  Reading { date, drive: name, kind: given, health } = reading
   if @last_date is some(last) and date < last { fail Contradiction.out_of_order }
   @last_date = date
+  if health is :removed and not @drives.has(name) { return none }
 
   edit history = @drives.get_or_insert_by(name, () => History {
-    kind,
+    kind: given.whole() else fail Contradiction.kind_unknown,
     errors: Trend.new(),
     reallocated: Trend.new(),
   })
 
-  if history.kind != kind { fail Contradiction.kind_changed }
+  kind = history.kind
+  if not given.fits(kind) { fail Contradiction.kind_changed }
   had_need = history.stage is not :healthy
 
   need: Need? = match health {

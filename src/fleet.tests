@@ -1,7 +1,7 @@
-import ./samples { day, drive_at, due_in, failed_on, sas, sata }
+import ./samples { day, drive_at, due_in, failed_on, given, sas, sata }
 
 fn reading(on: Int, health: Health, drive: Str = "a", kind: Kind = sata) -> Reading {
-  Reading { date: day(on), drive, kind, health }
+  Reading { date: day(on), drive, kind: given(kind), health }
 }
 
 fn event(on: Int, need: Need?) -> Event {

@@ -3,7 +3,7 @@ import csv
 import io
 import time
 import ./drives { Delivery, Gigabytes, Item, Kind, Minimums, Quantity, Spare }
-import ./fleet { Health, Reading }
+import ./fleet { GivenKind, Health, Reading }
 import ./marks { Mark }
 import ./trend { Count }
 
@@ -31,12 +31,12 @@ DeliveryRow is csv.Csv
 data MinimumRow { site: Name, capacity_gb: Gigabytes, interface: Name, count: Quantity }
 MinimumRow is csv.Csv
 
-// A drive that has failed or gone may have no counts to report.
+// A drive that has failed or gone may have no counts to report, and no capacity or interface.
 data LogRow {
   date: time.Date,
   drive: Name,
-  capacity_gb: Gigabytes,
-  interface: Name,
+  capacity_gb: Int?,
+  interface: Text?,
   errors: Count?,
   reallocated: Count?,
   status: Status,
@@ -99,14 +99,33 @@ pub fn read_minimums(path: Path) -> Minimums {
 // Calls `handle` with each line's number and reading, as the log is read.
 pub fn each_reading<E>(path: Path, mark: Mark, handle: fn(Int, Reading) fails E | BadInput) {
   each_row<LogRow>(path, :log(mark), (line, row) => {
+    kind = row.kind() catch e { fail bad_line(path, line, e.message) }
     health = row.health() else fail bad_line(path, line, "a drive that's ok needs both counts")
-    kind = kind_of(row.capacity_gb, row.interface)
     handle(line, Reading { date: row.date, drive: row.drive, kind, health })
   })
 }
 
 fn kind_of(capacity_gb: Gigabytes, interface: Str) -> Kind {
   Kind { capacity_gb, interface: interface.lower_ascii() }
+}
+
+table BadKind  | message: Str {
+  no_capacity  | "capacity_gb: is empty, but must be a whole number"
+  low_capacity | "capacity_gb: must be at least 1"
+  no_interface | "interface: can't be blank"
+}
+
+// A capacity of 0 counts as left out, and only a line that isn't `ok` may leave anything out.
+fn LogRow.kind(self) -> GivenKind {
+  if @status is :ok and @capacity_gb is none { fail BadKind.no_capacity }
+  capacity_gb: Gigabytes? = match @capacity_gb {
+    none => none
+    some(0) if @status is not :ok => none
+    some(given) => Gigabytes.of(given) else fail BadKind.low_capacity
+  }
+
+  if @status is :ok and @interface is none { fail BadKind.no_interface }
+  GivenKind { capacity_gb, interface: @interface?.lower_ascii() }
 }
 
 fn LogRow.health(self) -> Health? {

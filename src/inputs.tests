@@ -1,5 +1,5 @@
 import system { FakeDisk }
-import ./samples { day, delivery_to, sas, sata, spare_at }
+import ./samples { day, delivery_to, given, sas, sata, spare_at }
 
 with Fs, Disk, FileInfo, FileControl = FakeDisk.new()
 
@@ -53,9 +53,9 @@ test "a log has readings, failures and removals" {
       """
   )
   expect readings == [
-    Reading { date: day(1), drive: "a", kind: sata, health: :working(3, 8) },
-    Reading { date: day(2), drive: "a", kind: sata, health: :failed },
-    Reading { date: day(2), drive: "a", kind: sata, health: :removed },
+    Reading { date: day(1), drive: "a", kind: given(sata), health: :working(3, 8) },
+    Reading { date: day(2), drive: "a", kind: given(sata), health: :failed },
+    Reading { date: day(2), drive: "a", kind: given(sata), health: :removed },
   ]
 }
 
@@ -64,6 +64,9 @@ test complaint_about {
   "2027-02-30,a,4000,sata,3,1,ok"  => "ams.csv:2: date: must be a date, such as 2026-01-02"
   "2027-01-01, ,4000,sata,3,1,ok"  => "ams.csv:2: drive: can't be blank"
   "2027-01-01,a,0,sata,3,1,ok"     => "ams.csv:2: capacity_gb: must be at least 1"
+  "2027-01-01,a,,sata,3,1,ok"      => "ams.csv:2: capacity_gb: is empty, but must be a whole number"
+  "2027-01-01,a,4000, ,3,1,ok"     => "ams.csv:2: interface: can't be blank"
+  "2027-01-01,a,-1,sata,,,failed"  => "ams.csv:2: capacity_gb: must be at least 1"
   "2027-01-01,a,4000,sata,-3,1,ok" => "ams.csv:2: errors: must be at least 0"
   "2027-01-01,a,4000"              => "ams.csv:2: a row has a different number of cells than the header"
   `2027-01-01,"a,4000`             => "ams.csv:2: a quote isn't closed"
@@ -101,7 +104,8 @@ test "wherever a log is cut after its header, it gives whole readings or is refu
 ) {
   columns = Column.all.filter(column => column != last) + [last]
   ending = if has_crlf { "\r\n" } else { "\n" }
-  whole = healths.map(health => Reading { date: day(1), drive: "bay-12", kind: sata, health })
+  whole =
+    healths.map(health => Reading { date: day(1), drive: "bay-12", kind: given(sata), health })
 
   // These are the sizes at which the log is sure to be whole, each with its number of readings.
   var text = columns.map(column => column.name).join(", ")

@@ -1,10 +1,15 @@
 // Short ways to write drives, spares and needs in tests.
 import time
 import ./drives { Delivery, Drive, Horizon, Kind, Need, Quantity, Spare }
+import ./fleet { GivenKind }
 
 pub const sata = Kind { capacity_gb: 4000, interface: "sata" }
 pub const sas = Kind { capacity_gb: 4000, interface: "sas" }
 pub const big_sata = Kind { capacity_gb: 8000, interface: "sata" }
+
+pub fn given(kind: Kind) -> GivenKind {
+  GivenKind { capacity_gb: kind.capacity_gb, interface: kind.interface }
+}
 
 // Day 1 is 2027-01-01.
 pub fn day(number: Int) -> time.Date {
