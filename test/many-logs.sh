@@ -24,3 +24,16 @@ run plain > report
 [ "$(grep -c 'predicted 0 days' report)" = 10 ]
 run named > named_report
 cmp report named_report
+
+# It mustn't matter how they're laid out. Here each log is a link, in a folder of its own, to a file
+# that's elsewhere. Nor may each one need an open file.
+seq -f 'linked/%.0f' 3650 | xargs mkdir -p
+number=0
+while read -r file; do
+  number=$((number + 1))
+  ln -s "../../$file" "linked/$number/log"
+  site=${file##*/}
+  echo "${site%.csv}=linked/$number/log"
+done < plain > scattered
+(ulimit -n 100; run scattered) > named_report
+cmp report named_report
