@@ -171,8 +171,8 @@ A released spare searches the drives in need for its next holder, whether its dr
 removed. With 100,000 in need, 10,000 lapses add 2 seconds. At worst, every drive lapses and the
 spares pass from one to the next: 20,000 then take 11 seconds, and 50,000 take 90.
 
-Very many `SITE=PATH` arguments are slow to start, since each is added to the files that the program
-may read: 500 take half a second, 1,000 take 3 seconds and 2,000 take 16. Plain paths cost nothing.
+A year of daily logs for 10 sites, 3,650 in all, takes a tenth of a second, named or plain. For that,
+package.stet lets the program read any file. It opens only those that it's given, and can change none.
 
 ## What's proved, and what's tested
 Each proof covers one step of the work, and starts from what that step is given. Handing one step's

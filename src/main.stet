@@ -69,8 +69,7 @@ fn wrong_log(argument: cli.File, reason: Str) -> cli.Error {
   cli.invalid("spare-pool", system.unquoted_line("{argument.text()} {reason}"))
 }
 
-// The limits' `args` only allows a path that's a whole argument. So the logs are read as a config,
-// which allows each PATH of a SITE=PATH too, and no other file.
+// Part of an argument can only become a Path in `settings.load`, which sees no text but the user's.
 fn given_logs() -> List<LogArgument> { settings.load(() => cli.given<Options>().logs.map(log_of)) }
 
 // Refuses a file that's given twice, by whatever path, since its lines would count twice.
