@@ -1,10 +1,7 @@
 # Notes
 
 ## Open questions
-- Should `--lapse` apply to a drive that went silent at or past a limit? The ticket for it exempts
-  only failures, but it doesn't mention rule 11, by which such a drive is always a reservation or a
-  shortfall. Rule 11 is kept, so that prediction never lapses and isn't under "Lapsed". If the drive
-  was pulled, it holds a spare, or has one bought, until it's logged as `removed`.
+None.
 
 ## Rules that must always hold
 1. No spare is promised to two drives.
@@ -31,8 +28,8 @@
 16. No line is swallowed by a cell on an earlier line.
 17. No log counts twice, and no report takes a log's replacement for the log. README.md gives the
     rotations that can't be noticed.
-18. A failed drive's spare matches the capacity and interface that its log gave, even if its `failed`
-    line gives neither.
+18. A failed drive's spare matches the capacity and interface that its log gave, even if its
+    `failed` line gives neither.
 
 ## Other rules
 - A spare may go to another site.

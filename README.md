@@ -79,10 +79,10 @@ If a log is replaced or gets shorter during a run, as when it's rotated, the rep
 held before, or else the log is named as bad input, and the command can be run again. A log that's
 only added to is read as far as it went when its turn came. These rotations can't be noticed:
 - One that's half done when the run begins, such as a log that's been copied and not yet cut back.
-- One that leaves the same file, no shorter, with the same first and last 4 KB of what it had. So a
-  log that had only its header, and is cut back to that, passes for one that was added to.
-- One that leaves the same file, no shorter, before its site is first read. That's just after the
-  spares and the options' files. A new file can count as the same if the old one was deleted first.
+- A log that's written over, and ends up no shorter, with the first and last 4 KB of what it had
+  still in place. So one that had only its header passes for one that was added to.
+- A log that's written over, or deleted and made again, and ends up no shorter, all before its
+  site's reading begins. That's just after the spares and the options' files are read.
 
 The exit code is 0 for a report, even one with shortfalls, 1 for a file that's unreadable or invalid,
 2 for a wrong command line and 3 if the report couldn't be written. Bad input gives no report.
@@ -171,8 +171,9 @@ A released spare searches the drives in need for its next holder, whether its dr
 removed. With 100,000 in need, 10,000 lapses add 2 seconds. At worst, every drive lapses and the
 spares pass from one to the next: 20,000 then take 11 seconds, and 50,000 take 90.
 
-A year of daily logs for 10 sites, 3,650 in all, takes a tenth of a second, named or plain. For that,
-package.stet lets the program read any file. It opens only those that it's given, and can change none.
+A year of daily logs for 10 sites, 3,650 in all, takes a tenth of a second, named or plain. For
+that, package.stet lets the program read any file. It opens only those that it's given, and can
+change none.
 
 ## What's proved, and what's tested
 Each proof covers one step of the work, and starts from what that step is given. Handing one step's
@@ -193,12 +194,15 @@ and failure once and in order, and that the options' files and dates reach the r
 
 The choice between two equally urgent drives is only tested.
 
+**Proved of every file:** no line is read while a quoted cell from an earlier line is still open.
+
 **Proved of a site's log lines,** once they've been read from the file:
 - A line gives an update for the pool just when its drive newly fails, is predicted to, or stops
-  needing a spare. The update has that line's drive and date.
+  needing a spare. The update has that line's drive and date. Its capacity and interface are the
+  line's, or where the line leaves one out, those of the drive's earlier lines since any removal.
 - A failed drive stays failed until it's removed.
-- A line is refused as contradicting the earlier ones just when its date goes back, or its drive's
-  capacity or interface has changed.
+- A line is refused as contradicting the earlier ones just when its date goes back, its drive's
+  capacity or interface has changed, or it isn't a removal and leaves out one that they don't give.
 - An `ok` line with at least 100 errors or 200 reallocated sectors gives a prediction of 0 days from
   its date, unless the drive has already failed.
 - Given a count's rate, its horizon is the first day on which it would reach its limit.
@@ -239,24 +243,30 @@ drive's latest line when the logs end.
 The rows' order, and turning them and the totals into text, are only tested.
 
 **Only tested,** besides those: reading the files and the command line, which site a log belongs to,
-finding the logs' latest dates, refusing a log that's cut short, and that the same files give the
-same report whichever site is read fastest.
+finding the logs' latest dates, refusing a log that's cut short, rotated or given twice, and that
+the same files give the same report whichever site is read fastest.
 - The whole command is compared with a slow model that shares none of its logic, on generated spares
-  and logs. Those have removals, several logs for a site, and bays that get another kind of drive.
-  It's run with every combination of the options, on generated deliveries and minimums.
+  and logs. Those have removals, several logs for a site, dead drives that give no size, and bays
+  that get another kind of drive. It's run with every combination of the options, on generated
+  deliveries and minimums.
 - On such files, "To order" is added to the deliveries and has to come back empty, and orders and
   minimums have to leave the reservations, the shortfalls and the totals alone. `--lapse` has to
   leave every other drive its spare, and keep each drive that has failed or is past a limit.
 - Generated command lines mix plain, rotated and named logs. Each site's failed drive has to be
-  listed once, unless the rules above refuse the logs.
+  listed once, unless the rules above refuse the logs. Others reach a few files by many paths and
+  links, and have to be refused at the first repeat.
+- A site's logs are rotated in several ways, at each file operation of a run. The report has to be
+  on what they held, or name a log, apart from the limits above.
+- Generated files of all four sorts have quotes in their notes, and have to give a row for each line
+  or be refused at the right one. Generated lines leave out capacities and interfaces in every way.
 - Generated logs are cut at every byte after the header, and have to give whole readings or be
   refused.
 - Simulated scans of such logs check the pool at every step, with tasks reordered and a sample of the
   ways that the disk can fail. Every update has to arrive once and in order, unless its site's
   problem is reported.
 - Concurrent scanners' replies are checked against a sequential model.
-- Scripts run the built program on named pipes, and on a million lines with 50,000 deliveries or
-  3,000 lapses.
+- Scripts run the built program on named pipes, on logs that are rotated meanwhile, on 3,650 named
+  logs, and on a million lines with 50,000 deliveries or 3,000 lapses.
 
 The proofs are about calls that return. An overflow or a bad index that the compiler can't rule out
 is checked at run time, and would end the command with 101.

@@ -36,7 +36,7 @@ check 'spares to order' "$(rows_of 'To order' | awk '{ n += $4 } END { print n }
 
 "$PROGRAM" spares.csv $(ls -r logs/*.csv) | cmp - report
 
-# A named log's path isn't a whole argument, so the program's limits allow it in another way.
+# Naming the logs changes nothing.
 "$PROGRAM" spares.csv $(ls logs | sed 's|\(.*\)\.csv|\1=logs/&|') | cmp - report
 
 # Each site gets 10 deliveries of one spare for each of 10 capacities, and has the largest minimum
@@ -51,7 +51,7 @@ awk 'BEGIN {
   }
 }'
 
-# The program's limits have to allow an option's file in both forms.
+# An option's file can be given in either form.
 plan() { "$PROGRAM" --orders=orders.csv --minimum min.csv spares.csv logs/*.csv > report; }
 plan
 check 'matched spares' "$(awk '/^PO-/ { n += $6 } END { print n }' report)" 4000

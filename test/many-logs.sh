@@ -1,5 +1,5 @@
 #!/bin/sh
-# Shows that the built program, $PROGRAM, is as quick with thousands of named logs as with plain ones.
+# Shows that the built program, $PROGRAM, is as quick with many named logs as with plain ones.
 set -eu
 
 printf 'site,serial,capacity_gb,interface\ns0,S1,4000,sata\n' > spares.csv
@@ -10,7 +10,8 @@ awk 'BEGIN {
   for (day = 0; day < 365; day++) for (site = 0; site < 10; site++) {
     file = "day/" day "/s" site ".csv"
     print "date,drive,capacity_gb,interface,errors,reallocated,status" > file
-    printf "%d-%02d-%02d,a,4000,sata,%d,0,ok\n", 2026 + day / 336, 1 + day / 28 % 12, 1 + day % 28, day > file
+    date = sprintf("%d-%02d-%02d", 2026 + day / 336, 1 + day / 28 % 12, 1 + day % 28)
+    print date ",a,4000,sata," day ",0,ok" > file
     close(file)
     print file > "plain"
     print "s" site "=" file > "named"
