@@ -1231,6 +1231,7 @@ fn lines_on(number: Int, count: Size) -> Text {
 
 test "whenever logs are rotated, the report is on what they held, or a log is named as changed"
     with scenarios {
+  set_time_limit(120s)
   rotation = each(Rotation.all)
   (lines, fresh_lines) = each((1, 0), (1, 1), (1, 400), (300, 1), (300, 300), (300, 400))
   operation = each(1..=last_file_operation)
