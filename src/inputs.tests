@@ -1,10 +1,10 @@
 import system { FakeDisk }
-import ./samples { day, delivery_to, given, sas, sata, spare_at }
+import ./samples {
+  day, delivery_to, given, log_header, minimum_header, orders_header, sas, sata, spare_at,
+  spares_header,
+}
 
 with Fs, Disk, FileInfo, FileControl = FakeDisk.new()
-
-const spares_header = "site,serial,capacity_gb,interface\n"
-const log_header = "date,drive,capacity_gb,interface,errors,reallocated,status\n"
 
 fn spares_in(text: Str) -> List<Spare> {
   io.save("spares.csv", text)
@@ -128,8 +128,6 @@ test "wherever a log is cut after its header, it gives whole readings or is refu
   }
 }
 
-const orders_header = "order,site,capacity_gb,interface,count,arrives\n"
-
 fn deliveries_in(text: Str) -> List<Delivery> {
   io.save("orders.csv", text)
   read_deliveries("orders.csv")
@@ -161,8 +159,6 @@ test complaint_about_second_delivery {
   "PO-2,ams,4000,sata,2,soon"           => "orders.csv:3: arrives: must be a date, such as 2026-01-02"
   ",ams,4000,sata,2,2027-01-10"         => "orders.csv:3: order: can't be blank"
 }
-
-const minimum_header = "site,capacity_gb,interface,count\n"
 
 fn minimums_in(text: Str) -> Minimums {
   io.save("min.csv", text)

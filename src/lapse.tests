@@ -1,5 +1,5 @@
 import ./model { Bay, Few, Model, Site }
-import ./samples { day, drive_at, due_in, failed_on, spare_at }
+import ./samples { day, drive_at, due_in, failed_on, pool_after, spare_at }
 
 test has_lapsed {
   due_in(5, on: 1), day(1), 1         => false
@@ -11,13 +11,6 @@ test has_lapsed {
   due_in(5, on: 1), day(900_000), 365 => true
   due_in(0, on: 1), day(900_000), 1   => false
   failed_on(1), day(900_000), 1       => false
-}
-
-// Returns a pool of these spares at ams, after these drives have asked for one, in order.
-fn pool_after(serials: [Str], needs: [(Drive, Need)]) -> Pool {
-  var pool = Pool.new(serials.map(serial => spare_at("ams", serial)))
-  for (drive, need) in needs { _ = pool.apply(Event { date: day(1), drive, need }) }
-  pool
 }
 
 test "a prediction is judged by its own site's latest date" {

@@ -3,9 +3,7 @@
 import time
 import ./drives { Drive, Event, Horizon, Kind, Need }
 import ./model { Bay, Few, Site }
-import ./samples { day }
-
-pub const log_header = "date,drive,capacity_gb,interface,errors,reallocated,status\n"
+import ./samples { day, log_header }
 
 table Entry | errors: Int | reallocated: Int | status: Str {
   clean     | 0           | 0                | "ok"

@@ -6,9 +6,9 @@ import server/scenarios {
   CommandResult, main_host, read_file, run_command, start_command, write_file,
 }
 import ./drives { Delivery, Event, Kind, Minimums, Spare }
-import ./logs { LapseDays, Line, log_header }
+import ./logs { LapseDays, Line }
 import ./model { Few, Model, Purchase, Site, StockItem, Wish }
-import ./samples { day, delivery_to }
+import ./samples { day, delivery_to, log_header, minimum_header, orders_header, spares_header }
 
 const sample_spares: [u8] = embed "../sample/spares.csv"
 const sample_logs = embed "../sample/logs/"
@@ -81,10 +81,7 @@ test "bad input gives no report, and a line for each site that has some" with sc
 
 test "a depot needs no log, and case matters in every name but an interface's" with scenarios {
   with_sample(() => {
-    write_file(
-      "spares.csv",
-      "site,serial,capacity_gb,interface\ndepot,s1,4000,SATA\nAMS,S1,4000,sata\n",
-    )
+    write_file("spares.csv", spares_header + "depot,s1,4000,SATA\nAMS,S1,4000,sata\n")
     write_file(
       "ams.csv",
       log_header + "2027-01-01,a,4000,Sata,,,failed\n2027-01-01,A,4000,sata,,,failed\n",
@@ -309,7 +306,6 @@ test "a row that's over a delivery's limit can be ordered in parts" with scenari
   })
 }
 
-const spares_header = "site,serial,capacity_gb,interface\n"
 const one_spare = spares_header + "ams,A1,4000,sata\n"
 const two_spares = one_spare + "fra,F1,4000,sata\n"
 
@@ -558,8 +554,6 @@ test "a drive that's past a limit takes nobody's spare, and a failure can take i
     }
 }
 
-const orders_header = "order,site,capacity_gb,interface,count,arrives\n"
-
 test "shortfalls are matched with deliveries, and only the rest are ordered" with scenarios {
   ams = log_header + """
     2027-01-05,bay-1,4000,sata,95,0,ok
@@ -680,8 +674,6 @@ test "a delivery that's listed twice gives no report" with scenarios {
     stderr: "spare-pool: orders.csv:4: this delivery is already on line 2\n",
   }
 }
-
-const minimum_header = "site,capacity_gb,interface,count\n"
 
 test "only what the whole fleet lacks is bought, for the sites that are furthest below"
     with scenarios {

@@ -1,14 +1,7 @@
-import ./drives { Event }
-import ./samples { big_sata, day, delivery_to, drive_at, due_in, failed_on, sas, sata, spare_at }
-
-// Returns the pool after these drives have asked for a spare, in order.
-fn pool_after(take pool: Pool, needs: [(Drive, Need)]) -> Pool {
-  for (drive, need) in needs { _ = pool.apply(Event { date: day(1), drive, need }) }
-  pool
-}
+import ./samples { big_sata, day, delivery_to, drive_at, due_in, failed_on, pool_after, sas, sata }
 
 test "a report with nothing to do says so" {
-  expect text(Pool.new([spare_at("ams", "S1")])) == """
+  expect text(pool_after(["S1"], [])) == """
     Reservations: none
 
     Shortfalls (uncovered drives): none
@@ -21,13 +14,16 @@ test "a report with nothing to do says so" {
 }
 
 test "drives are listed most urgent first, and orders by site and kind" {
-  spares = pool_after(Pool.new([spare_at("ams", "S1"), spare_at("ams", "S2")]), [
-    (drive_at("ams", "a"), due_in(1)),
-    (drive_at("fra", "b"), due_in(60)),
-    (drive_at("fra", "c"), due_in(30)),
-    (drive_at("lon", "d"), failed_on(3)),
-    (drive_at("ams", "e", big_sata), failed_on(4)),
-  ])
+  spares = pool_after(
+    ["S1", "S2"],
+    [
+      (drive_at("ams", "a"), due_in(1)),
+      (drive_at("fra", "b"), due_in(60)),
+      (drive_at("fra", "c"), due_in(30)),
+      (drive_at("lon", "d"), failed_on(3)),
+      (drive_at("ams", "e", big_sata), failed_on(4)),
+    ],
+  )
   expect text(spares) == """
     Reservations:
     SITE  DRIVE  GB    INTERFACE  STATUS                           SPARE  FROM
@@ -52,14 +48,13 @@ test "drives are listed most urgent first, and orders by site and kind" {
 
 test "a site's orders are listed by capacity, and then by interface" {
   kinds = [Kind { capacity_gb: 8000, interface: "nvme" }, sata, sas]
-  spares =
-    pool_after(Pool.new([]), kinds.map(kind => (drive_at("ams", kind.interface, kind), due_in(1))))
+  spares = pool_after([], kinds.map(kind => (drive_at("ams", kind.interface, kind), due_in(1))))
   expect orders(spares, OnOrder.new([], none), Map()).map(order => order.item.kind)
     == kinds.reversed()
 }
 
 test "a name can't add a line to the report, or control the terminal" {
-  spares = pool_after(Pool.new([]), [(drive_at("ams", "a\nb\u{1b}[2J"), due_in(1))])
+  spares = pool_after([], [(drive_at("ams", "a\nb\u{1b}[2J"), due_in(1))])
   expect text(spares).contains("a\u{fffd}b\u{fffd}[2J")
 }
 

@@ -1,7 +1,13 @@
-// Short ways to write drives, spares and needs in tests.
+// Short ways to write files, drives, spares and needs in tests.
 import time
-import ./drives { Delivery, Drive, Horizon, Kind, Need, Quantity, Spare }
+import ./drives { Delivery, Drive, Event, Horizon, Kind, Need, Quantity, Spare }
 import ./fleet { GivenKind }
+import ./pool { Pool }
+
+pub const spares_header = "site,serial,capacity_gb,interface\n"
+pub const log_header = "date,drive,capacity_gb,interface,errors,reallocated,status\n"
+pub const orders_header = "order,site,capacity_gb,interface,count,arrives\n"
+pub const minimum_header = "site,capacity_gb,interface,count\n"
 
 pub const sata = Kind { capacity_gb: 4000, interface: "sata" }
 pub const sas = Kind { capacity_gb: 4000, interface: "sas" }
@@ -29,4 +35,11 @@ pub fn delivery_to(
   kind: Kind = sata,
 ) -> Delivery {
   Delivery { order, site, kind, count, arrives: day(on) }
+}
+
+// Returns a pool of these spares at ams, after these drives have asked for one, in order.
+pub fn pool_after(serials: [Str], needs: [(Drive, Need)]) -> Pool {
+  var pool = Pool.new(serials.map(serial => spare_at("ams", serial)))
+  for (drive, need) in needs { _ = pool.apply(Event { date: day(1), drive, need }) }
+  pool
 }

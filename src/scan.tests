@@ -2,10 +2,10 @@ import io
 import sim
 import system { FakeDisk }
 import ./drives { Drive }
-import ./logs { Line, Logs, log_header }
+import ./logs { Line, Logs }
 import ./model { Model, Site, StockItem }
 import ./pool { Pool }
-import ./samples { day, sas, spare_at }
+import ./samples { day, log_header, sas, spare_at }
 
 // The pool is behind a port here, so that `always` can look at it between any two steps.
 shared port Watched = WatchedPool { restock, apply, is_sound, holders, events }
