@@ -19,8 +19,36 @@ fn readings_in(text: Str) -> List<Reading> {
   readings
 }
 
-fn complaint_about(log_lines: Str) -> Text {
-  _ = readings_in(log_header + log_lines) catch BadInput(bad) { return bad.message }
+fn deliveries_in(text: Str) -> List<Delivery> {
+  io.save("orders.csv", text)
+  read_deliveries("orders.csv")
+}
+
+fn minimums_in(text: Str) -> Minimums {
+  io.save("min.csv", text)
+  read_minimums("min.csv")
+}
+
+table Input  | header: Str    | good_row: Str {
+  spares     | spares_header  | "ams,S1,4000,sata"
+  deliveries | orders_header  | "PO-1,ams,4000,sata,2,2027-01-10"
+  minimums   | minimum_header | "ams,4000,sata,2"
+  log        | log_header     | "2027-01-01,a,4000,sata,3,1,ok"
+}
+
+fn Input.count_rows(self, text: Str) -> Int {
+  match self {
+    :spares => spares_in(text).size
+    :deliveries => deliveries_in(text).size
+    :minimums => minimums_in(text).size
+    :log => readings_in(text).size
+  }
+}
+
+// Returns why a file is refused if this line follows its good row, or "none" if it isn't.
+fn complaint_about(input: Input, line: Str) -> Text {
+  text = "{input.header}{input.good_row}\n{line}"
+  _ = input.count_rows(text) catch BadInput(bad) { return bad.message }
   "none"
 }
 
@@ -60,21 +88,21 @@ test "a log has readings, failures and removals" {
 }
 
 test complaint_about {
-  "2027-01-01,a,4000,sata,3,,ok"   => "ams.csv:2: a drive that's ok needs both counts"
-  "2027-02-30,a,4000,sata,3,1,ok"  => "ams.csv:2: date: must be a date, such as 2026-01-02"
-  "2027-01-01, ,4000,sata,3,1,ok"  => "ams.csv:2: drive: can't be blank"
-  "2027-01-01,a,0,sata,3,1,ok"     => "ams.csv:2: capacity_gb: must be at least 1"
-  "2027-01-01,a,,sata,3,1,ok"      => "ams.csv:2: capacity_gb: is empty, but must be a whole number"
-  "2027-01-01,a,4000, ,3,1,ok"     => "ams.csv:2: interface: can't be blank"
-  "2027-01-01,a,-1,sata,,,failed"  => "ams.csv:2: capacity_gb: must be at least 1"
-  "2027-01-01,a,4000,sata,-3,1,ok" => "ams.csv:2: errors: must be at least 0"
-  "2027-01-01,a,4000"              => "ams.csv:2: a row has a different number of cells than the header"
-  `2027-01-01,"a,4000`             => "ams.csv:2: a quote isn't closed"
+  :log, "2027-01-01,a,4000,sata,3,,ok"   => "ams.csv:3: a drive that's ok needs both counts"
+  :log, "2027-02-30,a,4000,sata,3,1,ok"  => "ams.csv:3: date: must be a date, such as 2026-01-02"
+  :log, "2027-01-01, ,4000,sata,3,1,ok"  => "ams.csv:3: drive: can't be blank"
+  :log, "2027-01-01,a,0,sata,3,1,ok"     => "ams.csv:3: capacity_gb: must be at least 1"
+  :log, "2027-01-01,a,,sata,3,1,ok"      => "ams.csv:3: capacity_gb: is empty, but must be a whole number"
+  :log, "2027-01-01,a,4000, ,3,1,ok"     => "ams.csv:3: interface: can't be blank"
+  :log, "2027-01-01,a,-1,sata,,,failed"  => "ams.csv:3: capacity_gb: must be at least 1"
+  :log, "2027-01-01,a,4000,sata,-3,1,ok" => "ams.csv:3: errors: must be at least 0"
+  :log, "2027-01-01,a,4000"              => "ams.csv:3: a row has a different number of cells than the header"
+  :log, `2027-01-01,"a,4000`             => "ams.csv:3: a quote isn't closed"
 }
 
 test "an unknown status is refused, with the choices" {
-  expect complaint_about("2027-01-01,a,4000,sata,3,1,dead")
-    == "ams.csv:2: status: must be one of the allowed values (ok, failed, removed)"
+  expect complaint_about(:log, "2027-01-01,a,4000,sata,3,1,dead")
+    == "ams.csv:3: status: must be one of the allowed values (ok, failed, removed)"
 }
 
 type Column = date | drive | capacity_gb | interface | errors | reallocated | status | note
@@ -128,11 +156,6 @@ test "wherever a log is cut after its header, it gives whole readings or is refu
   }
 }
 
-fn deliveries_in(text: Str) -> List<Delivery> {
-  io.save("orders.csv", text)
-  read_deliveries("orders.csv")
-}
-
 test "deliveries are read like the spares, and need no last line ending" {
   expect deliveries_in(
     "arrives,note,site,order,interface,capacity_gb,count\r\n2027-01-09,,ams, PO-1 ,SAS,4000,10000"
@@ -141,28 +164,17 @@ test "deliveries are read like the spares, and need no last line ending" {
   expect deliveries_in("") fails BadInput { message: "orders.csv: there's no column named order" }
 }
 
-fn complaint_about_second_delivery(line: Str) -> Text {
-  first = "PO-1,ams,4000,sata,2,2027-01-10\n"
-  _ = deliveries_in(orders_header + first + line) catch BadInput(bad) { return bad.message }
-  "none"
-}
-
-test complaint_about_second_delivery {
-  "PO-1,ams,4000,SATA,1,2027-01-10"     => "orders.csv:3: this delivery is already on line 2"
-  "po-1,ams,4000,sata,2,2027-01-10"     => "none"
-  "PO-1,fra,4000,sata,2,2027-01-10"     => "none"
-  "PO-1,ams,8000,sata,2,2027-01-10"     => "none"
-  "PO-1,ams,4000,sas,2,2027-01-10"      => "none"
-  "PO-1,ams,4000,sata,2,2027-01-11"     => "none"
-  "PO-2,ams,4000,sata,0,2027-01-10"     => "orders.csv:3: count: must be 1 to 10000"
-  "PO-2,ams,4000,sata,10001,2027-01-10" => "orders.csv:3: count: must be 1 to 10000"
-  "PO-2,ams,4000,sata,2,soon"           => "orders.csv:3: arrives: must be a date, such as 2026-01-02"
-  ",ams,4000,sata,2,2027-01-10"         => "orders.csv:3: order: can't be blank"
-}
-
-fn minimums_in(text: Str) -> Minimums {
-  io.save("min.csv", text)
-  read_minimums("min.csv")
+test complaint_about {
+  :deliveries, "PO-1,ams,4000,SATA,1,2027-01-10"     => "orders.csv:3: this delivery is already on line 2"
+  :deliveries, "po-1,ams,4000,sata,2,2027-01-10"     => "none"
+  :deliveries, "PO-1,fra,4000,sata,2,2027-01-10"     => "none"
+  :deliveries, "PO-1,ams,8000,sata,2,2027-01-10"     => "none"
+  :deliveries, "PO-1,ams,4000,sas,2,2027-01-10"      => "none"
+  :deliveries, "PO-1,ams,4000,sata,2,2027-01-11"     => "none"
+  :deliveries, "PO-2,ams,4000,sata,0,2027-01-10"     => "orders.csv:3: count: must be 1 to 10000"
+  :deliveries, "PO-2,ams,4000,sata,10001,2027-01-10" => "orders.csv:3: count: must be 1 to 10000"
+  :deliveries, "PO-2,ams,4000,sata,2,soon"           => "orders.csv:3: arrives: must be a date, such as 2026-01-02"
+  :deliveries, ",ams,4000,sata,2,2027-01-10"         => "orders.csv:3: order: can't be blank"
 }
 
 test "minimums are read like the spares, and need no last line ending" {
@@ -172,21 +184,13 @@ test "minimums are read like the spares, and need no last line ending" {
   expect minimums_in("") fails BadInput { message: "min.csv: there's no column named site" }
 }
 
-fn complaint_about_second_minimum(line: Str) -> Text {
-  _ = minimums_in(minimum_header + "ams,4000,sata,2\n" + line) catch BadInput(bad) {
-    return bad.message
-  }
-
-  "none"
-}
-
-test complaint_about_second_minimum {
-  "ams,4000,SATA,1"     => "min.csv:3: this site and kind already have a minimum on line 2"
-  "AMS,4000,sata,2"     => "none"
-  "ams,8000,sata,2"     => "none"
-  "ams,4000,sas,2"      => "none"
-  "fra,4000,sata,0"     => "min.csv:3: count: must be 1 to 10000"
-  "fra,4000,sata,10001" => "min.csv:3: count: must be 1 to 10000"
+test complaint_about {
+  :minimums, "ams,4000,SATA,1"     => "min.csv:3: this site and kind already have a minimum on line 2"
+  :minimums, "AMS,4000,sata,2"     => "none"
+  :minimums, "ams,8000,sata,2"     => "none"
+  :minimums, "ams,4000,sas,2"      => "none"
+  :minimums, "fra,4000,sata,0"     => "min.csv:3: count: must be 1 to 10000"
+  :minimums, "fra,4000,sata,10001" => "min.csv:3: count: must be 1 to 10000"
 }
 
 table Note    | cell: Str        | is_whole: Bool {
@@ -201,32 +205,12 @@ table Note    | cell: Str        | is_whole: Bool {
   only_closed | "see above\""    | false
 }
 
-type Input = spares | deliveries | minimums | log
-
-fn Input.header(self) -> Str {
-  match self {
-    :spares => spares_header.trim()
-    :deliveries => orders_header.trim()
-    :minimums => minimum_header.trim()
-    :log => log_header.trim()
-  }
-}
-
 fn Input.row(self, number: Int) -> Text {
   match self {
     :spares => "ams,S{number},4000,sata"
     :deliveries => "PO-{number},ams,4000,sata,1,2027-01-10"
     :minimums => "site{number},4000,sata,1"
     :log => "2027-01-01,bay-{number},4000,sata,,,failed"
-  }
-}
-
-fn Input.count_rows(self, text: Str) -> Int {
-  match self {
-    :spares => spares_in(text).size
-    :deliveries => deliveries_in(text).size
-    :minimums => minimums_in(text).size
-    :log => readings_in(text).size
   }
 }
 
@@ -240,7 +224,7 @@ test "in any file, each line is a row, or the first with an unpaired quote is re
   all_notes = [heading] + notes
   var text = ""
   for at, note in all_notes {
-    cells: Text = if at == 0 { input.header() } else { input.row(at) }
+    cells: Text = if at == 0 { input.header.trim() } else { input.row(at) }
     text.add(if is_note_first { "{note.cell},{cells}" } else { "{cells},{note.cell}" })
     text.add(if has_crlf { "\r\n" } else { "\n" })
   }
