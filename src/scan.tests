@@ -52,6 +52,15 @@ fn WatchedPool.holders(self) -> List<Text> {
 
 with Watched = WatchedPool.new(stock), Fs, Disk, FileInfo, FileControl = FakeDisk.new()
 
+// Scans with these faults and with the tasks in different orders, and expects the pool to be sound
+// at every step. Returns the scan's problems.
+fn watched_scan(sites: [SiteLogs], faults: [sim.FaultKind]) -> List<BadInput> {
+  always(
+    () => Watched.is_sound(),
+    () => simulate(only: faults, () => scan_sites(sites, event => Watched.apply(event))),
+  ).problems
+}
+
 fn named(site: Str, paths: [Path]) -> SiteLogs {
   SiteLogs { site, logs: paths.map(path => SiteLog.new(path, is_named: true)) }
 }
@@ -97,19 +106,13 @@ const final_holders: List<Text> = ["b=none", "c=S2", "d=S1", "e=S3"]
 
 test "the pool is sound at every step, and ends the same in every order of the tasks" {
   sites = three_sites()
-  problems = always(
-    () => Watched.is_sound(),
-    () => simulate(only: [], () => scan_sites(sites, event => Watched.apply(event))),
-  ).problems
+  problems = watched_scan(sites, faults: [])
   expect problems.is_empty() and Watched.holders() == final_holders
 }
 
 test "when a disk fails, the pool stays sound, and the scan is right or says that it isn't" {
   sites = three_sites()
-  problems = always(
-    () => Watched.is_sound(),
-    () => simulate(() => scan_sites(sites, event => Watched.apply(event))),
-  ).problems
+  problems = watched_scan(sites, faults: sim.FaultKind.all)
   expect not problems.is_empty() or Watched.holders() == final_holders
 }
 
@@ -123,10 +126,7 @@ test "a removal in a site's second log releases a failed drive's spare to anothe
     named("ams", ["./ams-1.csv", "./ams-2.csv"]),
     site_with("fra", "2027-01-02,b,4000,sas,,,failed\n"),
   ]
-  problems = always(
-    () => Watched.is_sound(),
-    () => simulate(only: [], () => scan_sites(sites, event => Watched.apply(event))),
-  ).problems
+  problems = watched_scan(sites, faults: [])
   expect problems.is_empty() and Watched.holders() == ["a=S1", "b=S3"]
 }
 
@@ -153,10 +153,7 @@ test "for any logs, the pool is sound at every step, and gets their events once 
   written = Logs.new(lines)
   sites = save_logs(written)
   Watched.restock(model.spares_of(items))
-  problems = always(
-    () => Watched.is_sound(),
-    () => simulate(only: [], () => scan_sites(sites, event => Watched.apply(event))),
-  ).problems
+  problems = watched_scan(sites, faults: [])
   expect problems.is_empty() and Watched.events() == written.events()
 }
 
@@ -167,10 +164,7 @@ test "for any logs, a failing disk only cuts short the sites that are reported" 
   written = Logs.new(lines)
   sites = save_logs(written)
   Watched.restock(model.spares_of(items))
-  problems = always(
-    () => Watched.is_sound(),
-    () => simulate(() => scan_sites(sites, event => Watched.apply(event))),
-  ).problems
+  problems = watched_scan(sites, faults: sim.FaultKind.all)
 
   applied = Watched.events()
   for site in Site.all {
@@ -189,7 +183,7 @@ test "each site's first problem is reported, and holds up no other site" {
     named("fra", ["fra.csv"]),
     site_with("lon", "2027-01-05,e,4000,sas,,,failed"),
   ]
-  problems = simulate(only: [], () => scan_sites(sites, event => Watched.apply(event))).problems
+  problems = watched_scan(sites, faults: [])
   expect problems.map(problem => problem.message) == [
     "./ams.csv:3: the date is earlier than the one before it",
     "fra.csv: no such file or folder",
