@@ -15,9 +15,13 @@ const sample_logs = embed "../sample/logs/"
 const sample_report: [u8] = embed "../sample/report.txt"
 const sample_command = "spares.csv ams.csv fra.csv lon.csv"
 
+// Plays a scene on a machine that starts with these files.
+fn with_files(files: [(Str, [u8])], scene: fn()) {
+  scenarios.run(main, autostart: false, files: files, scene)
+}
+
 fn with_sample(scene: fn()) {
-  scenarios.run(main, autostart: false, () => {
-    write_file("spares.csv", sample_spares)
+  with_files([("spares.csv", sample_spares)], () => {
     for (name, bytes) in sample_logs { write_file(name, bytes) }
     scene()
   })
@@ -193,7 +197,7 @@ test "the command agrees with a plain model, from the logs to the report" (
   var plain = Model.new(spares)
   for event in written.events() { _ = plain.apply(event) }
 
-  scenarios.run(main, autostart: false, () => {
+  with_files([], () => {
     fleet = write_fleet(spares, written)
     for (option, lapsed) in [("", none), (" --lapse {days}", some(written.lapsed(days)))] {
       for (drive, _) in lapsed else [] {
@@ -225,7 +229,7 @@ test "once what's to order is ordered, for any dates, there's nothing more to or
   purchases: List<Purchase>,
   wishes: List<Wish>,
 ) with scenarios {
-  scenarios.run(main, autostart: false, () => {
+  with_files([], () => {
     command = write_fleet(model.spares_of(stock), logs.Logs.new(lines))
       + write_minimums(model.minimums_of(wishes))
     var deliveries = model.deliveries_of(purchases)
@@ -249,7 +253,7 @@ test "neither option changes a reservation, the shortfalls or the totals" (
   purchases: List<Purchase>,
   wishes: List<Wish>,
 ) with scenarios {
-  scenarios.run(main, autostart: false, () => {
+  with_files([], () => {
     fleet = write_fleet(model.spares_of(stock), logs.Logs.new(lines))
     orders = write_orders(model.deliveries_of(purchases))
     minimums = write_minimums(model.minimums_of(wishes))
@@ -271,7 +275,7 @@ test "--lapse takes no spare from a drive that's left, and drops no failure or d
   days: LapseDays,
 ) with scenarios {
   written = logs.Logs.new(lines)
-  scenarios.run(main, autostart: false, () => {
+  with_files([], () => {
     fleet = write_fleet(model.spares_of(stock), written)
     without = report_lines(fleet)
     report = report_lines("{fleet} --lapse {days}")
@@ -295,7 +299,7 @@ test "--lapse takes no spare from a drive that's left, and drops no failure or d
 }
 
 test "a row that's over a delivery's limit can be ordered in parts" with scenarios {
-  scenarios.run(main, autostart: false, () => {
+  with_files([], () => {
     write_file("spares.csv", spares_header)
     write_file("ams.csv", failure_log)
     write_file("min.csv", minimum_header + "ams,4000,sata,10000")
@@ -311,20 +315,21 @@ const two_spares = one_spare + "fra,F1,4000,sata\n"
 
 fn run_with(files: [(Str, [u8])], arguments: Str) -> CommandResult {
   var run = CommandResult {}
-  scenarios.run(main, autostart: false, files: files, () => { run = run_command(arguments) })
+  with_files(files, () => { run = run_command(arguments) })
   run
 }
 
 const failure_log = log_header + "2027-01-06,bay-1,4000,sata,,,failed\n"
 
-const logs_with_one_name: List<(Str, [u8])> = [
-  ("spares.csv", two_spares),
-  ("ams/health.csv", failure_log),
-  ("fra/health.csv", failure_log),
-]
+fn run_on_logs_with_one_name(arguments: Str) -> CommandResult {
+  run_with(
+    [("spares.csv", two_spares), ("ams/health.csv", failure_log), ("fra/health.csv", failure_log)],
+    arguments,
+  )
+}
 
 test "logs with one file name are two sites' if they're named so" with scenarios {
-  expect run_with(logs_with_one_name, "spares.csv ams=ams/health.csv fra=fra/health.csv")
+  expect run_on_logs_with_one_name("spares.csv ams=ams/health.csv fra=fra/health.csv")
     == CommandResult {
       stdout: """
         Reservations:
@@ -343,38 +348,38 @@ test "logs with one file name are two sites' if they're named so" with scenarios
 }
 
 test "logs with one file name and one date don't pass for one site's" with scenarios {
-  expect run_with(logs_with_one_name, "spares.csv ams/health.csv fra/health.csv") == CommandResult {
+  expect run_on_logs_with_one_name("spares.csv ams/health.csv fra/health.csv") == CommandResult {
     exit_code: 1,
     stderr: "spare-pool: fra/health.csv:2: this log doesn't begin after the earlier logs of site "
       + "health. Give each log as SITE=PATH, oldest first\n",
   }
 }
 
-const rotated_logs: List<(Str, [u8])> = [
-  ("spares.csv", two_spares),
-  (
-    "ams.csv.1",
-    log_header + "2027-01-04,bay-1,4000,sata,10,0,ok\n2027-01-05,bay-1,4000,sata,20,0,ok\n",
-  ),
-  (
-    "ams.csv",
-    log_header + "2027-01-05,bay-1,4000,sata,25,0,ok\n2027-01-06,bay-1,4000,sata,40,0,ok\n",
-  ),
-  ("month=12/fra.csv", log_header + "2026-12-31,bay-1,4000,sata,0,100,ok\n"),
-  ("month=01/fra.csv", log_header + "2027-01-01,bay-1,4000,sata,0,105,ok\n"),
-]
+fn run_on_rotated_logs(arguments: Str) -> CommandResult {
+  older = log_header + "2027-01-04,bay-1,4000,sata,10,0,ok\n2027-01-05,bay-1,4000,sata,20,0,ok\n"
+  newer = log_header + "2027-01-05,bay-1,4000,sata,25,0,ok\n2027-01-06,bay-1,4000,sata,40,0,ok\n"
+  run_with(
+    [
+      ("spares.csv", two_spares),
+      ("ams.csv.1", older),
+      ("ams.csv", newer),
+      ("month=12/fra.csv", log_header + "2026-12-31,bay-1,4000,sata,0,100,ok\n"),
+      ("month=01/fra.csv", log_header + "2027-01-01,bay-1,4000,sata,0,105,ok\n"),
+    ],
+    arguments,
+  )
+}
 
 test "a rotated log doesn't pass for another site's" with scenarios {
-  expect run_with(rotated_logs, "spares.csv ams.csv.1 ams.csv") == CommandResult {
+  expect run_on_rotated_logs("spares.csv ams.csv.1 ams.csv") == CommandResult {
     exit_code: 2,
     stderr: "spare-pool: ams.csv.1 isn't called SITE.csv, so give it as SITE=PATH (see --help)\n",
   }
 }
 
 test "a named log may begin on the date that the one before ended" with scenarios {
-  expect run_with(
-    rotated_logs,
-    "spares.csv ams=ams.csv.1 ams=ams.csv ./month=12/fra.csv ./month=01/fra.csv",
+  expect run_on_rotated_logs(
+    "spares.csv ams=ams.csv.1 ams=ams.csv ./month=12/fra.csv ./month=01/fra.csv"
   )
     == CommandResult {
       stdout: """
@@ -425,7 +430,7 @@ fn GivenLog.can_follow(self, earlier: GivenLog) -> Bool {
 test "however logs are given, each site's failed drive is listed once, or they're refused" (
   given: GivenLogs,
 ) with scenarios {
-  scenarios.run(main, autostart: false, () => {
+  with_files([], () => {
     write_file("spares.csv", one_spare)
     var command = "spares.csv", is_in_order = true
     for at, log in given {
@@ -576,13 +581,11 @@ test "shortfalls are matched with deliveries, and only the rest are ordered" wit
     PO-1,ams,800,nvme,5,2027-01-07
 
     """
-  files: List<(Str, [u8])> = [
-    ("spares.csv", spares_header),
-    ("ams.csv", ams),
-    ("fra.csv", fra),
-    ("orders.csv", orders),
-  ]
-  expect run_with(files, "--orders orders.csv spares.csv ams.csv fra.csv") == CommandResult {
+  run = run_with(
+    [("spares.csv", spares_header), ("ams.csv", ams), ("fra.csv", fra), ("orders.csv", orders)],
+    "--orders orders.csv spares.csv ams.csv fra.csv",
+  )
+  expect run == CommandResult {
     stdout: """
       Reservations: none
 
@@ -625,13 +628,11 @@ test "a late or overdue delivery still counts, and the report says which it is" 
     PO-3,depot,4000,sata,1,2027-01-06
     PO-4,ams,4000,sata,1,2027-01-06
     """
-  files: List<(Str, [u8])> = [
-    ("spares.csv", spares_header),
-    ("ams.csv", ams),
-    ("fra.csv", fra),
-    ("orders.csv", orders),
-  ]
-  expect run_with(files, "spares.csv ams.csv fra.csv --orders orders.csv") == CommandResult {
+  run = run_with(
+    [("spares.csv", spares_header), ("ams.csv", ams), ("fra.csv", fra), ("orders.csv", orders)],
+    "spares.csv ams.csv fra.csv --orders orders.csv",
+  )
+  expect run == CommandResult {
     stdout: """
       Reservations: none
 
@@ -664,12 +665,11 @@ test "a delivery that's listed twice gives no report" with scenarios {
     PO-1,ams,4000,SATA,1,2027-01-10
 
     """
-  files: List<(Str, [u8])> = [
-    ("spares.csv", spares_header),
-    ("ams.csv", log_header),
-    ("orders.csv", orders),
-  ]
-  expect run_with(files, "--orders orders.csv spares.csv ams.csv") == CommandResult {
+  run = run_with(
+    [("spares.csv", spares_header), ("ams.csv", log_header), ("orders.csv", orders)],
+    "--orders orders.csv spares.csv ams.csv",
+  )
+  expect run == CommandResult {
     exit_code: 1,
     stderr: "spare-pool: orders.csv:4: this delivery is already on line 2\n",
   }
@@ -698,8 +698,11 @@ test "only what the whole fleet lacks is bought, for the sites that are furthest
     fra,16000,sas,1
 
     """
-  files: List<(Str, [u8])> = [("spares.csv", spares), ("ams.csv", ams), ("min.csv", minimums)]
-  expect run_with(files, "--minimum min.csv spares.csv ams.csv") == CommandResult {
+  run = run_with(
+    [("spares.csv", spares), ("ams.csv", ams), ("min.csv", minimums)],
+    "--minimum min.csv spares.csv ams.csv",
+  )
+  expect run == CommandResult {
     stdout: """
       Reservations:
       SITE  DRIVE  GB    INTERFACE  STATUS                             SPARE  FROM
@@ -726,35 +729,37 @@ test "only what the whole fleet lacks is bought, for the sites that are furthest
   }
 }
 
-test "with files that have no rows, the new sections say none" with scenarios {
+test "with no deliveries or minimums in their files, those sections say none" with scenarios {
   ams = log_header + "2027-01-06,bay-1,4000,sata,,,failed\n"
-  files: List<(Str, [u8])> = [
-    ("spares.csv", spares_header),
-    ("ams.csv", ams),
-    ("orders.csv", orders_header),
-    ("min.csv", minimum_header),
-  ]
-  expect run_with(files, "--orders orders.csv --minimum min.csv spares.csv ams.csv")
-    == CommandResult {
-      stdout: """
-        Reservations: none
+  run = run_with(
+    [
+      ("spares.csv", spares_header),
+      ("ams.csv", ams),
+      ("orders.csv", orders_header),
+      ("min.csv", minimum_header),
+    ],
+    "--orders orders.csv --minimum min.csv spares.csv ams.csv",
+  )
+  expect run == CommandResult {
+    stdout: """
+      Reservations: none
 
-        Shortfalls (uncovered drives):
-        SITE  DRIVE  GB    INTERFACE  STATUS                ORDER  AT  ARRIVES
-        ams   bay-1  4000  sata       failed on 2027-01-06  -      -   -
+      Shortfalls (uncovered drives):
+      SITE  DRIVE  GB    INTERFACE  STATUS                ORDER  AT  ARRIVES
+      ams   bay-1  4000  sata       failed on 2027-01-06  -      -   -
 
-        On order: none
+      On order: none
 
-        Below minimum: none
+      Below minimum: none
 
-        To order:
-        SITE  GB    INTERFACE  COUNT
-        ams   4000  sata       1
+      To order:
+      SITE  GB    INTERFACE  COUNT
+      ams   4000  sata       1
 
-        Spares: 0 on hand, 0 reserved, 0 free
+      Spares: 0 on hand, 0 reserved, 0 free
 
-        """,
-    }
+      """,
+  }
 }
 
 test "a minimum of 0 gives no report" with scenarios {
@@ -763,12 +768,11 @@ test "a minimum of 0 gives no report" with scenarios {
     fra,4000,sata,0
 
     """
-  files: List<(Str, [u8])> = [
-    ("spares.csv", spares_header),
-    ("ams.csv", log_header),
-    ("min.csv", minimums),
-  ]
-  expect run_with(files, "--minimum min.csv spares.csv ams.csv")
+  run = run_with(
+    [("spares.csv", spares_header), ("ams.csv", log_header), ("min.csv", minimums)],
+    "--minimum min.csv spares.csv ams.csv",
+  )
+  expect run
     == CommandResult { exit_code: 1, stderr: "spare-pool: min.csv:3: count: must be 1 to 10000\n" }
 }
 
@@ -792,74 +796,80 @@ test "an order covers the shortfalls and the minimums, and isn't asked for again
     fra,4000,sata,2
 
     """
-  files: List<(Str, [u8])> = [
-    ("spares.csv", spares),
-    ("ams.csv", ams),
-    ("fra.csv", fra),
-    ("min.csv", minimums),
-  ]
-  command = "--orders orders.csv --minimum min.csv spares.csv ams.csv fra.csv"
-  expect run_with(files + [("orders.csv", orders)], command) == CommandResult {
-    stdout: """
-      Reservations:
-      SITE  DRIVE  GB    INTERFACE  STATUS                SPARE  FROM
-      ams   bay-1  4000  sata       failed on 2027-01-05  A1     ams
+  with_files(
+    [
+      ("spares.csv", spares),
+      ("ams.csv", ams),
+      ("fra.csv", fra),
+      ("orders.csv", orders),
+      ("min.csv", minimums),
+    ],
+    () => {
+      command = "--orders orders.csv --minimum min.csv spares.csv ams.csv fra.csv"
+      expect run_command(command) == CommandResult {
+        stdout: """
+          Reservations:
+          SITE  DRIVE  GB    INTERFACE  STATUS                SPARE  FROM
+          ams   bay-1  4000  sata       failed on 2027-01-05  A1     ams
 
-      Shortfalls (uncovered drives):
-      SITE  DRIVE  GB    INTERFACE  STATUS                             ORDER  AT   ARRIVES
-      ams   bay-2  4000  sata       failed on 2027-01-06               PO-1   fra  2027-01-09 (3 days late)
-      fra   bay-1  4000  sata       predicted 10 days from 2027-01-06  -      -    -
-      fra   bay-2  4000  sata       predicted 30 days from 2027-01-06  -      -    -
+          Shortfalls (uncovered drives):
+          SITE  DRIVE  GB    INTERFACE  STATUS                             ORDER  AT   ARRIVES
+          ams   bay-2  4000  sata       failed on 2027-01-06               PO-1   fra  2027-01-09 (3 days late)
+          fra   bay-1  4000  sata       predicted 10 days from 2027-01-06  -      -    -
+          fra   bay-2  4000  sata       predicted 30 days from 2027-01-06  -      -    -
 
-      On order:
-      ORDER  SITE  GB    INTERFACE  COUNT  MATCHED  ARRIVES
-      PO-1   fra   4000  sata       1      1        2027-01-09
+          On order:
+          ORDER  SITE  GB    INTERFACE  COUNT  MATCHED  ARRIVES
+          PO-1   fra   4000  sata       1      1        2027-01-09
 
-      Below minimum:
-      SITE  GB    INTERFACE  MINIMUM  FREE  COMING
-      ams   4000  sata       1        0     0
-      fra   4000  sata       2        0     0
+          Below minimum:
+          SITE  GB    INTERFACE  MINIMUM  FREE  COMING
+          ams   4000  sata       1        0     0
+          fra   4000  sata       2        0     0
 
-      To order:
-      SITE  GB    INTERFACE  COUNT
-      ams   4000  sata       1
-      fra   4000  sata       4
+          To order:
+          SITE  GB    INTERFACE  COUNT
+          ams   4000  sata       1
+          fra   4000  sata       4
 
-      Spares: 1 on hand, 1 reserved, 0 free
+          Spares: 1 on hand, 1 reserved, 0 free
 
-      """,
-  }
+          """,
+      }
 
-  ordered = orders + "PO-2,ams,4000,sata,1,2027-01-07\nPO-2,fra,4000,sata,4,2027-01-20\n"
-  expect run_with(files + [("orders.csv", ordered)], command) == CommandResult {
-    stdout: """
-      Reservations:
-      SITE  DRIVE  GB    INTERFACE  STATUS                SPARE  FROM
-      ams   bay-1  4000  sata       failed on 2027-01-05  A1     ams
+      ordered = orders + "PO-2,ams,4000,sata,1,2027-01-07\nPO-2,fra,4000,sata,4,2027-01-20\n"
+      write_file("orders.csv", ordered)
+      expect run_command(command) == CommandResult {
+        stdout: """
+          Reservations:
+          SITE  DRIVE  GB    INTERFACE  STATUS                SPARE  FROM
+          ams   bay-1  4000  sata       failed on 2027-01-05  A1     ams
 
-      Shortfalls (uncovered drives):
-      SITE  DRIVE  GB    INTERFACE  STATUS                             ORDER  AT   ARRIVES
-      ams   bay-2  4000  sata       failed on 2027-01-06               PO-2   ams  2027-01-07 (1 day late)
-      fra   bay-1  4000  sata       predicted 10 days from 2027-01-06  PO-1   fra  2027-01-09
-      fra   bay-2  4000  sata       predicted 30 days from 2027-01-06  PO-2   fra  2027-01-20
+          Shortfalls (uncovered drives):
+          SITE  DRIVE  GB    INTERFACE  STATUS                             ORDER  AT   ARRIVES
+          ams   bay-2  4000  sata       failed on 2027-01-06               PO-2   ams  2027-01-07 (1 day late)
+          fra   bay-1  4000  sata       predicted 10 days from 2027-01-06  PO-1   fra  2027-01-09
+          fra   bay-2  4000  sata       predicted 30 days from 2027-01-06  PO-2   fra  2027-01-20
 
-      On order:
-      ORDER  SITE  GB    INTERFACE  COUNT  MATCHED  ARRIVES
-      PO-2   ams   4000  sata       1      1        2027-01-07
-      PO-1   fra   4000  sata       1      1        2027-01-09
-      PO-2   fra   4000  sata       4      1        2027-01-20
+          On order:
+          ORDER  SITE  GB    INTERFACE  COUNT  MATCHED  ARRIVES
+          PO-2   ams   4000  sata       1      1        2027-01-07
+          PO-1   fra   4000  sata       1      1        2027-01-09
+          PO-2   fra   4000  sata       4      1        2027-01-20
 
-      Below minimum:
-      SITE  GB    INTERFACE  MINIMUM  FREE  COMING
-      ams   4000  sata       1        0     0
-      fra   4000  sata       2        0     3
+          Below minimum:
+          SITE  GB    INTERFACE  MINIMUM  FREE  COMING
+          ams   4000  sata       1        0     0
+          fra   4000  sata       2        0     3
 
-      To order: none
+          To order: none
 
-      Spares: 1 on hand, 1 reserved, 0 free
+          Spares: 1 on hand, 1 reserved, 0 free
 
-      """,
-  }
+          """,
+      }
+    },
+  )
 }
 
 test "each option takes one file that's there, and the help shows it" with scenarios {
@@ -884,47 +894,45 @@ test "a silent drive's spare goes to a live one, but only with --lapse" with sce
     2027-01-06,bay-2,4000,sata,95,0,ok
 
     """
-  files: List<(Str, [u8])> = [
-    ("spares.csv", spares_header + "ams,SP-1,4000,sata\n"),
-    ("ams.csv", ams),
-  ]
-  expect run_with(files, "--lapse 14 spares.csv ams.csv") == CommandResult {
-    stdout: """
-      Reservations:
-      SITE  DRIVE  GB    INTERFACE  STATUS                            SPARE  FROM
-      ams   bay-2  4000  sata       predicted 5 days from 2027-01-06  SP-1   ams
+  with_files([("spares.csv", spares_header + "ams,SP-1,4000,sata\n"), ("ams.csv", ams)], () => {
+    expect run_command("--lapse 14 spares.csv ams.csv") == CommandResult {
+      stdout: """
+        Reservations:
+        SITE  DRIVE  GB    INTERFACE  STATUS                            SPARE  FROM
+        ams   bay-2  4000  sata       predicted 5 days from 2027-01-06  SP-1   ams
 
-      Shortfalls (uncovered drives): none
+        Shortfalls (uncovered drives): none
 
-      Lapsed:
-      SITE  DRIVE  GB    INTERFACE  STATUS
-      ams   bay-1  4000  sata       predicted 40 days from 2026-10-02
+        Lapsed:
+        SITE  DRIVE  GB    INTERFACE  STATUS
+        ams   bay-1  4000  sata       predicted 40 days from 2026-10-02
 
-      To order: none
+        To order: none
 
-      Spares: 1 on hand, 1 reserved, 0 free
+        Spares: 1 on hand, 1 reserved, 0 free
 
-      """,
-  }
+        """,
+    }
 
-  expect run_with(files, "spares.csv ams.csv") == CommandResult {
-    stdout: """
-      Reservations:
-      SITE  DRIVE  GB    INTERFACE  STATUS                             SPARE  FROM
-      ams   bay-1  4000  sata       predicted 40 days from 2026-10-02  SP-1   ams
+    expect run_command("spares.csv ams.csv") == CommandResult {
+      stdout: """
+        Reservations:
+        SITE  DRIVE  GB    INTERFACE  STATUS                             SPARE  FROM
+        ams   bay-1  4000  sata       predicted 40 days from 2026-10-02  SP-1   ams
 
-      Shortfalls (uncovered drives):
-      SITE  DRIVE  GB    INTERFACE  STATUS
-      ams   bay-2  4000  sata       predicted 5 days from 2027-01-06
+        Shortfalls (uncovered drives):
+        SITE  DRIVE  GB    INTERFACE  STATUS
+        ams   bay-2  4000  sata       predicted 5 days from 2027-01-06
 
-      To order:
-      SITE  GB    INTERFACE  COUNT
-      ams   4000  sata       1
+        To order:
+        SITE  GB    INTERFACE  COUNT
+        ams   4000  sata       1
 
-      Spares: 1 on hand, 1 reserved, 0 free
+        Spares: 1 on hand, 1 reserved, 0 free
 
-      """,
-  }
+        """,
+    }
+  })
 }
 
 test "a prediction lapses after more than DAYS, counted across its site's logs" with scenarios {
@@ -940,12 +948,15 @@ test "a prediction lapses after more than DAYS, counted across its site's logs" 
     2026-12-30,bay-2,4000,sata,80,0,ok
 
     """
-  files: List<(Str, [u8])> = [
-    ("spares.csv", spares),
-    ("dec/ams.csv", december),
-    ("jan/ams.csv", log_header + "2027-01-06,bay-3,4000,sata,0,0,ok\n"),
-  ]
-  expect run_with(files, "--lapse 7 spares.csv dec/ams.csv jan/ams.csv") == CommandResult {
+  run = run_with(
+    [
+      ("spares.csv", spares),
+      ("dec/ams.csv", december),
+      ("jan/ams.csv", log_header + "2027-01-06,bay-3,4000,sata,0,0,ok\n"),
+    ],
+    "--lapse 7 spares.csv dec/ams.csv jan/ams.csv",
+  )
+  expect run == CommandResult {
     stdout: """
       Reservations:
       SITE  DRIVE  GB    INTERFACE  STATUS                             SPARE  FROM
@@ -983,8 +994,11 @@ test "nothing lapses for a failure, a drive that's heard from again or a late si
     2026-11-02,bay-1,4000,sata,90,0,ok
 
     """
-  files: List<(Str, [u8])> = [("spares.csv", spares), ("ams.csv", ams), ("fra.csv", fra)]
-  expect run_with(files, "--lapse 1 spares.csv ams.csv fra.csv") == CommandResult {
+  run = run_with(
+    [("spares.csv", spares), ("ams.csv", ams), ("fra.csv", fra)],
+    "--lapse 1 spares.csv ams.csv fra.csv",
+  )
+  expect run == CommandResult {
     stdout: """
       Reservations:
       SITE  DRIVE  GB    INTERFACE  STATUS                             SPARE  FROM
@@ -1031,8 +1045,11 @@ test "predictions lapse in order of site and drive, however the logs are given" 
     2027-01-06,bay-3,4000,sata,40,0,ok
 
     """
-  files: List<(Str, [u8])> = [("spares.csv", spares), ("ams.csv", ams), ("fra.csv", fra)]
-  expect run_with(files, "--lapse 10 spares.csv fra.csv ams.csv") == CommandResult {
+  run = run_with(
+    [("spares.csv", spares), ("ams.csv", ams), ("fra.csv", fra)],
+    "--lapse 10 spares.csv fra.csv ams.csv",
+  )
+  expect run == CommandResult {
     stdout: """
       Reservations:
       SITE  DRIVE  GB    INTERFACE  STATUS                             SPARE  FROM
@@ -1068,40 +1085,42 @@ test "the matches and minimums are worked out from what hasn't lapsed" with scen
     2027-01-06,bay-3,4000,sata,0,0,ok
 
     """
-  files: List<(Str, [u8])> = [
-    ("spares.csv", spares_header + "ams,SP-1,4000,sata\n"),
-    ("ams.csv", ams),
-    ("orders.csv", orders_header + "PO-1,ams,4000,sata,1,2027-01-10\n"),
-    ("min.csv", minimum_header + "ams,4000,sata,3\n"),
-  ]
-  expect run_with(files, "--orders orders.csv --minimum min.csv --lapse 30 spares.csv ams.csv")
-    == CommandResult {
-      stdout: """
-        Reservations: none
+  run = run_with(
+    [
+      ("spares.csv", spares_header + "ams,SP-1,4000,sata\n"),
+      ("ams.csv", ams),
+      ("orders.csv", orders_header + "PO-1,ams,4000,sata,1,2027-01-10\n"),
+      ("min.csv", minimum_header + "ams,4000,sata,3\n"),
+    ],
+    "--orders orders.csv --minimum min.csv --lapse 30 spares.csv ams.csv",
+  )
+  expect run == CommandResult {
+    stdout: """
+      Reservations: none
 
-        Shortfalls (uncovered drives): none
+      Shortfalls (uncovered drives): none
 
-        Lapsed:
-        SITE  DRIVE  GB    INTERFACE  STATUS
-        ams   bay-1  4000  sata       predicted 50 days from 2026-11-02
-        ams   bay-2  4000  sata       predicted 40 days from 2026-11-04
+      Lapsed:
+      SITE  DRIVE  GB    INTERFACE  STATUS
+      ams   bay-1  4000  sata       predicted 50 days from 2026-11-02
+      ams   bay-2  4000  sata       predicted 40 days from 2026-11-04
 
-        On order:
-        ORDER  SITE  GB    INTERFACE  COUNT  MATCHED  ARRIVES
-        PO-1   ams   4000  sata       1      0        2027-01-10
+      On order:
+      ORDER  SITE  GB    INTERFACE  COUNT  MATCHED  ARRIVES
+      PO-1   ams   4000  sata       1      0        2027-01-10
 
-        Below minimum:
-        SITE  GB    INTERFACE  MINIMUM  FREE  COMING
-        ams   4000  sata       3        1     1
+      Below minimum:
+      SITE  GB    INTERFACE  MINIMUM  FREE  COMING
+      ams   4000  sata       3        1     1
 
-        To order:
-        SITE  GB    INTERFACE  COUNT
-        ams   4000  sata       1
+      To order:
+      SITE  GB    INTERFACE  COUNT
+      ams   4000  sata       1
 
-        Spares: 1 on hand, 0 reserved, 1 free
+      Spares: 1 on hand, 0 reserved, 1 free
 
-        """,
-    }
+      """,
+  }
 }
 
 test "a silent drive that's at or past a limit stays a reservation or a shortfall" with scenarios {
@@ -1139,8 +1158,7 @@ test "a silent drive that's at or past a limit stays a reservation or a shortfal
 }
 
 test "--lapse takes one whole number from 1 to 365, and the help shows it" with scenarios {
-  files: List<(Str, [u8])> = [("spares.csv", spares_header), ("ams.csv", log_header)]
-  scenarios.run(main, autostart: false, files: files, () => {
+  with_files([("spares.csv", spares_header), ("ams.csv", log_header)], () => {
     for days in ["0", "366", "-1", "1.5", "7d", "1e1", "99999999999999999999", "7 --lapse 7"] {
       run = run_command("--lapse {days} spares.csv ams.csv")
       expect run.exit_code == 2 and run.stdout.is_empty() and run.stderr.contains("--lapse")
@@ -1228,7 +1246,7 @@ test "whenever logs are rotated, the report is on what they held, or a log is na
   (lines, fresh_lines) = each((1, 0), (1, 1), (1, 400), (300, 1), (300, 300), (300, 400))
   operation = each(1..=last_file_operation)
   command = "spares.csv ams=ams.csv.1 ams=ams.csv"
-  scenarios.run(main, autostart: false, () => {
+  with_files([], () => {
     write_file("spares.csv", one_spare)
     write_file("ams.csv.1", log_header + lines_on(1, lines))
     write_file("ams.csv", log_header + lines_on(2, lines))
@@ -1258,25 +1276,24 @@ test "whenever logs are rotated, the report is on what they held, or a log is na
 const last_file_operation = 70
 
 test "a log that's given twice doesn't drop a failing drive" with scenarios {
-  files: List<(Str, [u8])> = [
-    ("spares.csv", one_spare),
-    ("old.log", log_header + "2027-01-01,bay-1,4000,sata,0,0,ok\n"),
-    (
-      "new.log",
-      log_header + "2027-01-08,bay-1,4000,sata,0,100,ok\n2027-01-08,bay-1,4000,sata,0,101,ok\n",
-    ),
-  ]
-  command = "spares.csv ams=old.log ams=new.log"
-  expect run_with(files, command).stdout.contains("predicted 7 days from 2027-01-08")
-  expect run_with(files, "{command} ams=./new.log") == CommandResult {
-    exit_code: 1,
-    stderr: "spare-pool: ./new.log: this log was already given, as new.log\n",
-  }
+  older = log_header + "2027-01-01,bay-1,4000,sata,0,0,ok\n"
+  newer = log_header + "2027-01-08,bay-1,4000,sata,0,100,ok\n2027-01-08,bay-1,4000,sata,0,101,ok\n"
+  with_files([("spares.csv", one_spare), ("old.log", older), ("new.log", newer)], () => {
+    command = "spares.csv ams=old.log ams=new.log"
+    expect run_command(command).stdout.contains("predicted 7 days from 2027-01-08")
+    expect run_command("{command} ams=./new.log") == CommandResult {
+      exit_code: 1,
+      stderr: "spare-pool: ./new.log: this log was already given, as new.log\n",
+    }
+  })
 }
 
 test "one log can't be two sites'" with scenarios {
-  files: List<(Str, [u8])> = [("spares.csv", one_spare), ("ams.csv", failure_log)]
-  expect run_with(files, "spares.csv ams.csv fra=ams.csv") == CommandResult {
+  run = run_with(
+    [("spares.csv", one_spare), ("ams.csv", failure_log)],
+    "spares.csv ams.csv fra=ams.csv",
+  )
+  expect run == CommandResult {
     exit_code: 1,
     stderr: "spare-pool: ams.csv: this log was already given, as ams.csv\n",
   }
@@ -1302,7 +1319,7 @@ fn Mention.path(self) -> Text {
 test "the first log whose file was already given is refused, by any path and for any site" (
   mentions: Mentions,
 ) with scenarios {
-  scenarios.run(main, autostart: false, () => {
+  with_files([], () => {
     write_file("spares.csv", one_spare)
     for file in 0..=3 {
       write_file("{file}/ams.csv", log_header)
@@ -1343,12 +1360,11 @@ test "a dead drive that gives no size has the one from its earlier line, in a co
     2027-01-06,bay-1,0,sata,,,failed,""
 
     """
-  files: List<(Str, [u8])> = [
-    ("spares.csv", spares_header + "ams,S1,4000,sata\n"),
-    ("ams.csv", log),
-    ("copy.log", log),
-  ]
-  expect run_with(files, "spares.csv ams.csv fra=copy.log") == CommandResult {
+  run = run_with(
+    [("spares.csv", spares_header + "ams,S1,4000,sata\n"), ("ams.csv", log), ("copy.log", log)],
+    "spares.csv ams.csv fra=copy.log",
+  )
+  expect run == CommandResult {
     stdout: """
       Reservations:
       SITE  DRIVE  GB    INTERFACE  STATUS                SPARE  FROM
@@ -1385,12 +1401,15 @@ test "a kind carries over from an earlier log, and an unknown drive's removal gi
     2027-01-06,bay-9,0,,,,removed
 
     """
-  files: List<(Str, [u8])> = [
-    ("spares.csv", spares_header + "ams,S1,4000,sata\nams,S2,8000,sas\n"),
-    ("dec.log", december),
-    ("jan.log", january),
-  ]
-  expect run_with(files, "--lapse 7 spares.csv ams=dec.log ams=jan.log") == CommandResult {
+  run = run_with(
+    [
+      ("spares.csv", spares_header + "ams,S1,4000,sata\nams,S2,8000,sas\n"),
+      ("dec.log", december),
+      ("jan.log", january),
+    ],
+    "--lapse 7 spares.csv ams=dec.log ams=jan.log",
+  )
+  expect run == CommandResult {
     stdout: """
       Reservations:
       SITE  DRIVE  GB    INTERFACE  STATUS                SPARE  FROM
@@ -1464,7 +1483,7 @@ test "whatever a bay's lines leave out, a failed drive's spare is of the kind th
     + ["4000,sata", "4000,sas", "8000,sata", "8000,sas"]
       .map(kind => "ams,{kind.replace(",", "-")},{kind}\n")
       .join("")
-  scenarios.run(main, autostart: false, files: [("spares.csv", spares)], () => {
+  with_files([("spares.csv", spares)], () => {
     // `log` has the lines that were accepted, and `in_bay` those since the last removal.
     var log: Text = log_header, in_bay = List<BayLine>()
     for line in lines {
