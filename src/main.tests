@@ -5,27 +5,16 @@ import sim
 import server/scenarios {
   CommandResult, main_host, read_file, run_command, start_command, write_file,
 }
-import ./drives { Delivery, Event, Kind, Minimums, Spare }
+import ./drives { Event, Kind }
 import ./logs { LapseDays, Line }
 import ./model { Few, Model, Purchase, Site, StockItem, Wish }
 import ./samples { day, delivery_to, log_header, minimum_header, orders_header, spares_header }
+import ./command/helpers {
+  failure_log, one_spare, report_lines, rows_of, run_with, sample_command, two_spares, with_files,
+  with_sample, write_fleet, write_minimums, write_orders,
+}
 
-const sample_spares: [u8] = embed "../sample/spares.csv"
-const sample_logs = embed "../sample/logs/"
 const sample_report: [u8] = embed "../sample/report.txt"
-const sample_command = "spares.csv ams.csv fra.csv lon.csv"
-
-// Plays a scene on a machine that starts with these files.
-fn with_files(files: [(Str, [u8])], scene: fn()) {
-  scenarios.run(main, autostart: false, files: files, scene)
-}
-
-fn with_sample(scene: fn()) {
-  with_files([("spares.csv", sample_spares)], () => {
-    for (name, bytes) in sample_logs { write_file(name, bytes) }
-    scene()
-  })
-}
 
 test site_of {
   "ams.csv"          => "ams"
@@ -139,51 +128,6 @@ test "a report that nobody reads ends with 3" with scenarios {
   })
 }
 
-// Writes the spares and the logs, and returns the arguments that name them.
-fn write_fleet(spares: [Spare], written: logs.Logs) -> Text {
-  rows = spares.map(s => "{s.site},{s.serial},{s.kind.capacity_gb},{s.kind.interface}\n")
-  write_file("spares.csv", spares_header + rows.join(""))
-  var command = "spares.csv"
-  for site in [Site.lon, :ams, :fra] {
-    files = written.files_of(site)
-    for at, text in files {
-      path = "part{at}/{site.name}.csv"
-      write_file(path, text)
-
-      // A log has to be named if an earlier one has the date that it begins on.
-      begins = text.lines()[1].cut(',').0
-      overlaps = files[..at].any(earlier => earlier.contains(begins))
-      command.add(if overlaps { " {site.name}={path}" } else { " {path}" })
-    }
-  }
-
-  command
-}
-
-// Writes the file for an option that's given, and returns its arguments.
-fn write_orders(deliveries: List<Delivery>?) -> Text {
-  rows = (deliveries else return "").map(
-    d => "{d.order},{d.site},{d.kind.capacity_gb},{d.kind.interface},{d.count},{d.arrives}\n"
-  )
-  write_file("orders.csv", orders_header + rows.join(""))
-  " --orders orders.csv"
-}
-
-fn write_minimums(minimums: Minimums?) -> Text {
-  rows = (minimums else return "").map(
-    (item, count) => "{item.site},{item.kind.capacity_gb},{item.kind.interface},{count}\n"
-  )
-  write_file("min.csv", minimum_header + rows.join(""))
-  " --minimum min.csv"
-}
-
-// Returns the report's lines, with one space between cells.
-fn report_lines(command: Str) -> List<Text> {
-  run = run_command(command)
-  expect run.exit_code == 0 and run.stderr.is_empty()
-  run.stdout.lines().map(line => line.words().list().join(" "))
-}
-
 test "the command agrees with a plain model, from the logs to the report" (
   stock: List<StockItem>,
   lines: List<Line>,
@@ -212,15 +156,6 @@ test "the command agrees with a plain model, from the logs to the report" (
       }
     }
   })
-}
-
-// Returns the rows of the section whose title begins so.
-fn rows_of(report: [Text], title: Str) -> List<Text> {
-  section = report
-      .split_where(line => line.is_empty())
-      .first_where(lines => lines[0].starts_with(title))
-    else panic("the report has no such section")
-  copy section[min(section.size, 2)..]
 }
 
 test "once what's to order is ordered, for any dates, there's nothing more to order" (
@@ -309,17 +244,6 @@ test "a row that's over a delivery's limit can be ordered in parts" with scenari
     expect report_lines(command + write_orders(parts)).has("To order: none")
   })
 }
-
-const one_spare = spares_header + "ams,A1,4000,sata\n"
-const two_spares = one_spare + "fra,F1,4000,sata\n"
-
-fn run_with(files: [(Str, [u8])], arguments: Str) -> CommandResult {
-  var run = CommandResult {}
-  with_files(files, () => { run = run_command(arguments) })
-  run
-}
-
-const failure_log = log_header + "2027-01-06,bay-1,4000,sata,,,failed\n"
 
 fn run_on_logs_with_one_name(arguments: Str) -> CommandResult {
   run_with(
