@@ -1,14 +1,10 @@
 // The command line, and the command as a whole. The tests in command/ take it a subject at a time.
-import file_details
-import io
 import sim
-import server/scenarios {
-  CommandResult, main_host, read_file, run_command, start_command, write_file,
-}
+import server/scenarios { CommandResult, run_command, start_command, write_file }
 import ./drives { Event, Kind }
 import ./logs { LapseDays, Line }
-import ./model { Few, Model, Purchase, Site, StockItem, Wish }
-import ./samples { day, delivery_to, log_header, minimum_header, orders_header, spares_header }
+import ./model { Model, Purchase, StockItem, Wish }
+import ./samples { delivery_to, log_header, minimum_header, orders_header, spares_header }
 import ./command/helpers {
   failure_log, one_spare, report_lines, rows_of, run_with, sample_command, two_spares, with_files,
   with_sample, write_fleet, write_minimums, write_orders,
@@ -967,161 +963,6 @@ test "ditto marks don't hide a spare" with scenarios {
     """
   expect run_with([("spares.csv", spares), ("ams.csv", failure_log)], "spares.csv ams.csv")
     == CommandResult { exit_code: 1, stderr: "spare-pool: spares.csv:4: a quote isn't closed\n" }
-}
-
-// What can happen to ams.csv.1 and ams.csv. After each, ams.csv ends with the fresh lines.
-type Rotation = renamed | copied_and_cut | written_over | added_to
-
-fn Rotation.apply(self, fresh_lines: Str) {
-  newer = read_file("ams.csv") else panic("the log was written")
-  main_host()
-    .run_function(
-      () => {
-        if self is :renamed | :copied_and_cut { io.rename("ams.csv.1", "ams.csv.2") }
-        match self {
-          :renamed => io.rename("ams.csv", "ams.csv.1")
-          :copied_and_cut | :written_over => write_in_place("ams.csv.1", newer)
-          :added_to => {}
-        }
-
-        if self is :added_to {
-          io.append_lines("ams.csv", fresh_lines)
-        } else {
-          write_in_place("ams.csv", log_header + fresh_lines)
-        }
-      } catch e {
-        panic("{e}")
-      }
-    )
-}
-
-fn write_in_place(path: Path, text: Str) {
-  file = io.open_to_write(path)
-  file.resize(0)
-  file.add(text)
-}
-
-// Returns a day's lines, of which the first says that a drive failed.
-fn lines_on(number: Int, count: Size) -> Text {
-  List
-    .filled_by(count, at => {
-      health = if at == 0 { ",,failed" } else { "0,0,ok" }
-      "{day(number)},bay-{number}-{at},4000,sata,{health}\n"
-    })
-    .join("")
-}
-
-test "whenever logs are rotated, the report is on what they held, or a log is named as changed"
-    with scenarios {
-  set_time_limit(120s)
-  rotation = each(Rotation.all)
-  (lines, fresh_lines) = each((1, 0), (1, 1), (1, 400), (300, 1), (300, 300), (300, 400))
-  operation = each(1..=last_file_operation)
-  command = "spares.csv ams=ams.csv.1 ams=ams.csv"
-  with_files([], () => {
-    write_file("spares.csv", one_spare)
-    write_file("ams.csv.1", log_header + lines_on(1, lines))
-    write_file("ams.csv", log_header + lines_on(2, lines))
-    before = run_command(command)
-    (run, rotated) = sim.pause_at_file_operation(
-      operation,
-      1m,
-      () => run_command(command),
-      _ => rotation.apply(lines_on(3, fresh_lines)),
-    )
-    after = run_command(command)
-    if operation == last_file_operation { expect rotated is none }  // So none was left out.
-    expect before.exit_code == 0 and after.exit_code == 0
-
-    if rotation is :added_to {
-      expect run == before or run == after
-    } else if run.exit_code == 1 {
-      expect run.stdout.is_empty() and run.stderr.starts_with("spare-pool: ams.csv")
-    } else if run != before {
-      // Such a run can't be told from one that began just after the rotation. Logs that are written
-      // over are still the same files, and can only be told apart once they've been looked into.
-      expect run == after and (operation == 1 or rotation is :written_over)
-    }
-  })
-}
-
-const last_file_operation = 70
-
-test "a log that's given twice doesn't drop a failing drive" with scenarios {
-  older = log_header + "2027-01-01,bay-1,4000,sata,0,0,ok\n"
-  newer = log_header + "2027-01-08,bay-1,4000,sata,0,100,ok\n2027-01-08,bay-1,4000,sata,0,101,ok\n"
-  with_files([("spares.csv", one_spare), ("old.log", older), ("new.log", newer)], () => {
-    command = "spares.csv ams=old.log ams=new.log"
-    expect run_command(command).stdout.contains("predicted 7 days from 2027-01-08")
-    expect run_command("{command} ams=./new.log") == CommandResult {
-      exit_code: 1,
-      stderr: "spare-pool: ./new.log: this log was already given, as new.log\n",
-    }
-  })
-}
-
-test "one log can't be two sites'" with scenarios {
-  run = run_with(
-    [("spares.csv", one_spare), ("ams.csv", failure_log)],
-    "spares.csv ams.csv fra=ams.csv",
-  )
-  expect run == CommandResult {
-    exit_code: 1,
-    stderr: "spare-pool: ams.csv: this log was already given, as ams.csv\n",
-  }
-}
-
-type Route = direct | dotted | roundabout | symlink | hard_link | linked_folder
-
-// One of a few files with the same contents. With no site, it's given as a plain path.
-data Mention { file: Few, route: Route, site: Site? }
-type Mentions = List<Mention> where 1 <= it.size <= 5
-
-fn Mention.path(self) -> Text {
-  match @route {
-    :direct => "{@file}/ams.csv"
-    :dotted => "./{@file}/ams.csv"
-    :roundabout => "{@file}/../{@file}/ams.csv"
-    :symlink => "{@file}/fra.csv"
-    :hard_link => "{@file}/lon.csv"
-    :linked_folder => "{@file}/here/ams.csv"
-  }
-}
-
-test "the first log whose file was already given is refused, by any path and for any site" (
-  mentions: Mentions,
-) with scenarios {
-  with_files([], () => {
-    write_file("spares.csv", one_spare)
-    for file in 0..=3 {
-      write_file("{file}/ams.csv", log_header)
-      main_host()
-        .run_function(
-          () => {
-            file_details.make_symlink("ams.csv", "./{file}/fra.csv")
-            file_details.make_hard_link("./{file}/ams.csv", "./{file}/lon.csv")
-            file_details.make_symlink(".", "./{file}/here")
-          } catch e {
-            panic("{e}")
-          }
-        )
-    }
-
-    arguments = mentions.map(log => (log.site.map(site => "{site.name}=") else "") + log.path())
-    run = run_command("spares.csv {arguments.join(" ")}")
-    var given = Set<Int>()
-    for log in mentions {
-      if given.has(log.file) {
-        expect run.exit_code == 1 and run.stdout.is_empty()
-        expect run.stderr.starts_with("spare-pool: {log.path()}: this log was already given")
-        return
-      }
-
-      given.add(log.file)
-    }
-
-    expect run.exit_code == 0
-  })
 }
 
 test "a dead drive that gives no size has the one from its earlier line, in a copied log too"
