@@ -1,6 +1,6 @@
 // What the command takes for a whole CSV file, and what it refuses.
 import server/scenarios { CommandResult }
-import ../samples { log_header }
+import ../samples { log_header, spares_header }
 import ./helpers { failure_log, one_spare, run_with }
 
 test "a count that's half written doesn't withdraw a prediction" with scenarios {
@@ -64,4 +64,22 @@ test "ditto marks don't hide a spare" with scenarios {
     """
   expect run_with([("spares.csv", spares), ("ams.csv", failure_log)], "spares.csv ams.csv")
     == CommandResult { exit_code: 1, stderr: "spare-pool: spares.csv:4: a quote isn't closed\n" }
+}
+
+test "a log needs every column, even if it has no lines" with scenarios {
+  ams = "date,drive,capacity_gb,interface,errors,status\n"
+  run = run_with([("spares.csv", spares_header), ("ams.csv", ams)], "spares.csv ams.csv")
+  expect run == CommandResult {
+    exit_code: 1,
+    stderr: "spare-pool: ams.csv: there's no column named reallocated\n",
+  }
+}
+
+test "a serial that's listed twice gives no report" with scenarios {
+  spares = spares_header + "ams,S1,4000,sata\nfra,S1,8000,sas\n"
+  run = run_with([("spares.csv", spares), ("ams.csv", log_header)], "spares.csv ams.csv")
+  expect run == CommandResult {
+    exit_code: 1,
+    stderr: "spare-pool: spares.csv:3: this serial is already on line 2\n",
+  }
 }

@@ -111,6 +111,19 @@ test "an interface that's given has to match, though the size is left out" with 
     }
 }
 
+test "a drive that's ok can't leave out its size, though an earlier line gave it" with scenarios {
+  ams = log_header + """
+    2027-01-05,bay-1,4000,sata,0,0,ok
+    2027-01-06,bay-1,,sata,0,0,ok
+
+    """
+  run = run_with([("spares.csv", spares_header), ("ams.csv", ams)], "spares.csv ams.csv")
+  expect run == CommandResult {
+    exit_code: 1,
+    stderr: "spare-pool: ams.csv:3: capacity_gb: is empty, but must be a whole number\n",
+  }
+}
+
 table SizeCell | cell: Str | gives: Str? {
   small        | "4000"    | "4000"
   large        | "8000"    | "8000"

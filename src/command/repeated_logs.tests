@@ -29,6 +29,14 @@ test "one log can't be two sites'" with scenarios {
   }
 }
 
+test "a log that's given twice is found before the spares are read" with scenarios {
+  run = run_with([("spares.csv", ""), ("ams.csv", log_header)], "spares.csv ams.csv fra=./ams.csv")
+  expect run == CommandResult {
+    exit_code: 1,
+    stderr: "spare-pool: ./ams.csv: this log was already given, as ams.csv\n",
+  }
+}
+
 type Route = direct | dotted | roundabout | symlink | hard_link | linked_folder
 
 // One of a few files with the same contents. With no site, it's given as a plain path.
