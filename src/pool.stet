@@ -276,8 +276,37 @@ fn Pool.furthest_prediction(self, kind: Kind) -> Drive? {
   (try best).0
 }
 
+pub data Reservation { drive: Drive, spare: Spare }
+
+// Returns each drive that holds a spare, once, with that spare. The most urgent comes first.
+pub fn Pool.reservations(self) -> List<Reservation> {
+  claim every drive: Drive {
+    result.count(row => row.drive == drive) == Int(@reserved.has(drive))
+  }
+
+  claim every row in result { @spare_for(row.drive) == row.spare }
+
+  @by_urgency(@reserved.keys()).map(drive => {
+    Reservation { drive, spare: @spare_for(drive) else panic("the drive has a reservation") }
+  })
+}
+
+// Returns each drive that needs a spare and has none, once. The most urgent comes first.
+pub fn Pool.shortfalls(self) -> List<Drive> {
+  claim every drive: Drive {
+    result.count_of(drive) == Int(@needs.has(drive) and not @reserved.has(drive))
+  }
+
+  @by_urgency(@needs.keys().filter(drive => not @reserved.has(drive)))
+}
+
+fn Pool.by_urgency(self, take listed: List<Drive>) -> List<Drive> {
+  listed.sort_with((a, b) => goes_before(a, @needs[a], b, @needs[b]))
+  listed
+}
+
 // Orders drives by urgency. Names settle a tie, so that the order of a Map never does.
-pub fn goes_before(drive: Drive, need: Need, other: Drive, other_need: Need) -> Bool {
+fn goes_before(drive: Drive, need: Need, other: Drive, other_need: Need) -> Bool {
   if need.is_more_urgent_than(other_need) { return true }
   if other_need.is_more_urgent_than(need) { return false }
   (drive.site[..], drive.name[..]) < (other.site[..], other.name[..])

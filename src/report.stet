@@ -1,13 +1,12 @@
 // The report: the reservations, the shortfalls, and what's lapsed, on order, low and to order.
 import time
 import unicode
-import ./drives { Delivery, Drive, Item, Kind, Minimums, Need, Spare }
+import ./drives { Delivery, Drive, Item, Kind, Minimums, Need }
 import ./lapse { Lapsed }
 import ./on_order { OnOrder, days_late, drives_of, is_overdue, kind_is_settled, spares_in }
-import ./pool { Pool, goes_before }
+import ./pool { Pool }
 import ./shelves { Shelf, free_of, minimum_of, take_stock, top_ups, total_of }
 
-data Reservation { drive: Drive, spare: Spare }
 data Order { item: Item, count: Int }
 data Plan { coming: OnOrder, stock: List<Shelf>, to_order: List<Order> }
 
@@ -37,28 +36,6 @@ pub fn text(
   totals =
     "Spares: {pool.spares.size} on hand, {pool.reserved.size} reserved, {pool.free.size} free"
   (sections + [totals]).join("\n") + "\n"
-}
-
-// Returns each drive that holds a spare, once, with that spare. The most urgent comes first.
-fn reservations(pool: Pool) -> List<Reservation> {
-  claim every drive: Drive {
-    result.count(row => row.drive == drive) == Int(pool.reserved.has(drive))
-  }
-
-  claim every row in result { pool.spare_for(row.drive) == row.spare }
-
-  by_urgency(pool, pool.reserved.keys()).map(drive => {
-    Reservation { drive, spare: pool.spare_for(drive) else panic("the drive has a reservation") }
-  })
-}
-
-// Returns each drive that needs a spare and has none, once. The most urgent comes first.
-fn shortfalls(pool: Pool) -> List<Drive> {
-  claim every drive: Drive {
-    result.count_of(drive) == Int(pool.needs.has(drive) and not pool.reserved.has(drive))
-  }
-
-  by_urgency(pool, pool.needs.keys().filter(drive => not pool.reserved.has(drive)))
 }
 
 // Works out what's coming for the shortfalls, what's in stock, and so what's still to order.
@@ -131,7 +108,7 @@ fn forecast(pool: Pool, deliveries: List<Delivery>, latest_date: time.Date?) -> 
   }
 
   var coming = OnOrder.new(deliveries, latest_date)
-  short = shortfalls(pool)
+  short = pool.shortfalls()
   for at, drive in short {
     invariant is_permutation(coming.deliveries, deliveries)
     invariant every other, _ in coming.matches { short.has(other) }
@@ -235,13 +212,13 @@ fn count_by_item(drives: [Drive]) -> Map<Item, Int> {
 }
 
 fn reservations_section(pool: Pool) -> Text {
-  rows = reservations(pool)
+  rows = pool.reservations()
     .map(row => drive_cells(row.drive, pool.needs[row.drive]) + [row.spare.serial, row.spare.site])
   section("Reservations", drive_headings + ["SPARE", "FROM"], rows)
 }
 
 fn shortfalls_section(pool: Pool, coming: OnOrder, shows_matches: Bool) -> Text {
-  rows = shortfalls(pool).map(drive => {
+  rows = pool.shortfalls().map(drive => {
     need = pool.needs[drive]
     drive_cells(drive, need) + if shows_matches { match_cells(coming, drive, need) } else { [] }
   })
@@ -274,11 +251,6 @@ fn below_minimum_section(stock: [Shelf]) -> Text {
 fn orders_section(to_order: [Order]) -> Text {
   rows = to_order.map(order => item_cells(order.item) + ["{order.count}"])
   section("To order", item_headings + ["COUNT"], rows)
-}
-
-fn by_urgency(pool: Pool, take listed: List<Drive>) -> List<Drive> {
-  listed.sort_with((a, b) => goes_before(a, pool.needs[a], b, pool.needs[b]))
-  listed
 }
 
 fn drive_cells(drive: Drive, need: Need) -> List<Text> {
