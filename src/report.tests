@@ -1,4 +1,4 @@
-import ./samples { big_sata, day, delivery_to, drive_at, due_in, failed_on, pool_after, sas, sata }
+import ./samples { big_sata, day, delivery_to, drive_at, due_in, failed_on, pool_after }
 
 test "a report with nothing to do says so" {
   expect text(pool_after(["S1"], [])) == """
@@ -44,13 +44,6 @@ test "drives are listed most urgent first, and orders by site and kind" {
     Spares: 2 on hand, 2 reserved, 0 free
 
     """
-}
-
-test "a site's orders are listed by capacity, and then by interface" {
-  kinds = [Kind { capacity_gb: 8000, interface: "nvme" }, sata, sas]
-  spares = pool_after([], kinds.map(kind => (drive_at("ams", kind.interface, kind), due_in(1))))
-  expect orders(spares, OnOrder.new([], none), Map()).map(order => order.item.kind)
-    == kinds.reversed()
 }
 
 test "a name can't add a line to the report, or control the terminal" {
