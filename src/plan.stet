@@ -5,10 +5,12 @@ import ./on_order { OnOrder, drives_of, kind_is_settled, spares_in }
 import ./pool { Pool }
 import ./shelves { Shelf, free_of, minimum_of, take_stock, top_ups, total_of }
 
-pub data Order { item: Item, count: Int }
-pub data Plan { coming: OnOrder, stock: List<Shelf>, to_order: List<Order> }
+// A row of "To order": how many spares of a kind to buy for a site.
+pub data ToOrder { item: Item, count: Int }
 
-// Works out what's coming for the shortfalls, what's in stock, and so what's still to order.
+pub data Plan { on_order: OnOrder, stock: List<Shelf>, to_order: List<ToOrder> }
+
+// Works out what's on order for the shortfalls, what's in stock, and so what's still to order.
 pub fn Plan.new(
   pool: Pool,
   deliveries: List<Delivery>,
@@ -21,31 +23,31 @@ pub fn Plan.new(
   // what they still lack is bought.
   claim every kind: Kind {
     surplus = spares_in(kind, deliveries) - drives_of(kind, short)
-    ordered(kind, result.to_order)
+    to_order_of(kind, result.to_order)
       == max(-surplus, 0)
         + max(minimum_of(kind, minimums) - free_of(kind, pool) - max(surplus, 0), 0)
   }
 
-  claim every order in result.to_order { ordered(order.item.kind, result.to_order) > 0 }
+  claim every row in result.to_order { to_order_of(row.item.kind, result.to_order) > 0 }
 
-  coming = forecast(pool, deliveries, latest_date)
-  stock = take_stock(minimums, pool, coming)
-  spec unmatched = unmatched_shortfalls(pool, coming)
+  on_order = forecast(pool, deliveries, latest_date)
+  stock = take_stock(minimums, pool, on_order)
+  spec unmatched = unmatched_shortfalls(pool, on_order)
   prove every drive: Drive {
-    unmatched.count_of(drive) + Int(coming.matches.has(drive)) == short.count_of(drive)
+    unmatched.count_of(drive) + Int(on_order.matches.has(drive)) == short.count_of(drive)
   }
 
-  prove every kind: Kind { coming.settles(kind, short, unmatched) } by {
-    kind_is_settled(coming, kind, short, unmatched)
+  prove every kind: Kind { on_order.settles(kind, short, unmatched) } by {
+    kind_is_settled(on_order, kind, short, unmatched)
   }
 
-  to_order = orders(pool, coming, top_ups(stock))
-  prove every order in to_order { order.count > 0 }
-  Plan { coming, stock, to_order }
+  to_order = what_to_order(pool, on_order, top_ups(stock))
+  prove every row in to_order { row.count > 0 }
+  Plan { on_order, stock, to_order }
 }
 
-spec fn ordered(kind: Kind, to_order: [Order]) -> Int {
-  to_order.sum(order => if order.item.kind == kind { order.count } else { 0 })
+spec fn to_order_of(kind: Kind, rows: [ToOrder]) -> Int {
+  rows.sum(row => if row.item.kind == kind { row.count } else { 0 })
 }
 
 // The rule as purchasing sees it: once what's to order is on order, for any sites and dates,
@@ -60,7 +62,7 @@ pub proof fn nothing_is_ordered_twice(
   claim if Plan.new(pool, earlier, minimums, latest_date) returns first
       and Plan.new(pool, all, minimums, latest_date) returns second {
     if every kind: Kind {
-      spares_in(kind, all) == spares_in(kind, earlier) + ordered(kind, first.to_order)
+      spares_in(kind, all) == spares_in(kind, earlier) + to_order_of(kind, first.to_order)
     } {
       second.to_order.is_empty()
     }
@@ -77,55 +79,56 @@ fn forecast(pool: Pool, deliveries: List<Delivery>, latest_date: time.Date?) -> 
     pool.reserved.has(drive) or result.matches.has(drive) or result.is_used_up(drive.kind)
   }
 
-  var coming = OnOrder.new(deliveries, latest_date)
+  var on_order = OnOrder.new(deliveries, latest_date)
   short = pool.shortfalls()
   for at, drive in short {
-    invariant is_permutation(coming.deliveries, deliveries)
-    invariant every other, _ in coming.matches { short.has(other) }
+    invariant is_permutation(on_order.deliveries, deliveries)
+    invariant every other, _ in on_order.matches { short.has(other) }
     invariant every other in short[..at] {
-      coming.matches.has(other) or coming.is_used_up(other.kind)
+      on_order.matches.has(other) or on_order.is_used_up(other.kind)
     }
 
-    coming.match_drive(drive, pool.needs[drive])
+    on_order.match_drive(drive, pool.needs[drive])
   }
 
-  coming
+  on_order
 }
 
 // Returns each shortfall that has no match, once, in no particular order.
-fn unmatched_shortfalls(pool: Pool, coming: OnOrder) -> List<Drive> {
+fn unmatched_shortfalls(pool: Pool, on_order: OnOrder) -> List<Drive> {
   claim every drive: Drive {
     result.count_of(drive) == Int(
-      pool.needs.has(drive) and not pool.reserved.has(drive) and not coming.matches.has(drive)
+      pool.needs.has(drive) and not pool.reserved.has(drive) and not on_order.matches.has(drive)
     )
   }
 
-  pool.needs.keys().filter(drive => not pool.reserved.has(drive) and not coming.matches.has(drive))
+  pool.needs.keys()
+    .filter(drive => not pool.reserved.has(drive) and not on_order.matches.has(drive))
 }
 
 // Returns how many spares of each kind to send to each site, in order of site and kind.
-fn orders(pool: Pool, coming: OnOrder, for_shelves: Map<Item, Int>) -> List<Order> {
+fn what_to_order(pool: Pool, on_order: OnOrder, for_shelves: Map<Item, Int>) -> List<ToOrder> {
   proved require every _, count in for_shelves { count > 0 }
-  spec unmatched = unmatched_shortfalls(pool, coming)
+  spec unmatched = unmatched_shortfalls(pool, on_order)
 
-  // Each site and kind that's short has one order, with a spare for each unmatched shortfall and
+  // Each site and kind that's short has one row, with a spare for each unmatched shortfall and
   // any that its shelf needs.
   claim every item: Item {
-    result.count(order => order.item == item)
+    result.count(row => row.item == item)
       == Int(count_for(item, unmatched) > 0 or for_shelves.has(item))
   }
 
-  claim every order in result {
-    order.count == count_for(order.item, unmatched) + (for_shelves.get(order.item) else 0)
+  claim every row in result {
+    row.count == count_for(row.item, unmatched) + (for_shelves.get(row.item) else 0)
   }
 
   // In all, no more and no fewer spares are bought than the drives and the shelves need.
-  claim result.sum(order => order.count) == unmatched.size + for_shelves.values().sum()
+  claim result.sum(row => row.count) == unmatched.size + for_shelves.values().sum()
   claim every kind: Kind {
-    ordered(kind, result) == drives_of(kind, unmatched) + total_of(kind, for_shelves)
+    to_order_of(kind, result) == drives_of(kind, unmatched) + total_of(kind, for_shelves)
   }
 
-  var counts = count_by_item(unmatched_shortfalls(pool, coming))
+  var counts = count_by_item(unmatched_shortfalls(pool, on_order))
   for item, count in for_shelves {
     invariant every other: Item {
       (counts.get(other) else 0)
@@ -146,21 +149,21 @@ fn orders(pool: Pool, coming: OnOrder, for_shelves: Map<Item, Int>) -> List<Orde
     counts.get_or_insert(item, 0) += count
   }
 
-  orders_for(counts)
+  sorted_rows(counts)
 }
 
-fn orders_for(counts: Map<Item, Int>) -> List<Order> {
+fn sorted_rows(counts: Map<Item, Int>) -> List<ToOrder> {
   claim every item: Item {
-    result.count(order => order.item == item) == Int(counts.has(item))
+    result.count(row => row.item == item) == Int(counts.has(item))
   }
 
-  claim every order in result { counts.get(order.item) == order.count }
-  claim result.sum(order => order.count) == counts.values().sum()
-  claim every kind: Kind { ordered(kind, result) == total_of(kind, counts) }
+  claim every row in result { counts.get(row.item) == row.count }
+  claim result.sum(row => row.count) == counts.values().sum()
+  claim every kind: Kind { to_order_of(kind, result) == total_of(kind, counts) }
 
   counts.entry_list()
-    .map(entry => Order { item: entry.key, count: entry.value })
-    .sorted_by(order => order.item.sort_key())
+    .map(entry => ToOrder { item: entry.key, count: entry.value })
+    .sorted_by(row => row.item.sort_key())
 }
 
 spec fn count_for(item: Item, drives: [Drive]) -> Int {

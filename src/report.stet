@@ -5,7 +5,7 @@ import unicode
 import ./drives { Delivery, Drive, Item, Minimums, Need }
 import ./lapse { Lapsed }
 import ./on_order { OnOrder, days_late, is_overdue }
-import ./plan { Order, Plan }
+import ./plan { ToOrder, Plan }
 import ./pool { Pool }
 import ./shelves { Shelf }
 
@@ -16,22 +16,22 @@ const item_headings: List<Text> = ["SITE", "GB", "INTERFACE"]
 // line.
 pub fn text(
   pool: Pool,
-  lapsed: List<Lapsed>? = none,
-  deliveries: List<Delivery>? = none,
-  minimums: Minimums? = none,
-  latest_date: time.Date? = none,
+  lapsed: List<Lapsed>?,
+  deliveries: List<Delivery>?,
+  minimums: Minimums?,
+  latest_date: time.Date?,
 ) -> Text {
-  Plan { coming, stock, to_order } =
+  Plan { on_order, stock, to_order } =
     Plan.new(pool, deliveries else [], minimums else Map(), latest_date)
-  has_orders = deliveries is not none
+  has_deliveries = deliveries is not none
   var sections: List<Text> = [
     reservations_section(pool),
-    shortfalls_section(pool, coming, has_orders),
+    shortfalls_section(pool, on_order, has_deliveries),
   ]
   if lapsed is some(rows) { sections.push(lapsed_section(rows)) }
-  if has_orders { sections.push(on_order_section(coming)) }
+  if has_deliveries { sections.push(on_order_section(on_order)) }
   if minimums is not none { sections.push(below_minimum_section(stock)) }
-  sections.push(orders_section(to_order))
+  sections.push(to_order_section(to_order))
   totals =
     "Spares: {pool.spares.size} on hand, {pool.reserved.size} reserved, {pool.free.size} free"
   (sections + [totals]).join("\n") + "\n"
@@ -43,10 +43,10 @@ fn reservations_section(pool: Pool) -> Text {
   section("Reservations", drive_headings + ["SPARE", "FROM"], rows)
 }
 
-fn shortfalls_section(pool: Pool, coming: OnOrder, shows_matches: Bool) -> Text {
+fn shortfalls_section(pool: Pool, on_order: OnOrder, shows_matches: Bool) -> Text {
   rows = pool.shortfalls().map(drive => {
     need = pool.needs[drive]
-    drive_cells(drive, need) + if shows_matches { match_cells(coming, drive, need) } else { [] }
+    drive_cells(drive, need) + if shows_matches { match_cells(on_order, drive, need) } else { [] }
   })
 
   headings = drive_headings + if shows_matches { ["ORDER", "AT", "ARRIVES"] } else { [] }
@@ -57,13 +57,14 @@ fn lapsed_section(lapsed: [Lapsed]) -> Text {
   section("Lapsed", drive_headings, lapsed.map(row => drive_cells(row.drive, row.prediction)))
 }
 
-fn on_order_section(coming: OnOrder) -> Text {
+fn on_order_section(on_order: OnOrder) -> Text {
   var listed =
-    List.filled_by(coming.deliveries.size, at => (coming.deliveries[at], coming.matched[at]))
+    List.filled_by(on_order.deliveries.size, at => (on_order.deliveries[at], on_order.matched[at]))
   listed.sort_by(
     ((d, _)) => (d.arrives, d.site[..], d.order[..], d.kind.capacity_gb, d.kind.interface[..])
   )
-  rows = listed.map(((delivery, matched)) => delivery_cells(delivery, matched, coming.latest_date))
+  rows =
+    listed.map(((delivery, matched)) => delivery_cells(delivery, matched, on_order.latest_date))
   section("On order", ["ORDER", "SITE", "GB", "INTERFACE", "COUNT", "MATCHED", "ARRIVES"], rows)
 }
 
@@ -74,8 +75,8 @@ fn below_minimum_section(stock: [Shelf]) -> Text {
   section("Below minimum", item_headings + ["MINIMUM", "FREE", "COMING"], rows)
 }
 
-fn orders_section(to_order: [Order]) -> Text {
-  rows = to_order.map(order => item_cells(order.item) + ["{order.count}"])
+fn to_order_section(to_order: [ToOrder]) -> Text {
+  rows = to_order.map(row => item_cells(row.item) + ["{row.count}"])
   section("To order", item_headings + ["COUNT"], rows)
 }
 
@@ -88,9 +89,13 @@ fn drive_cells(drive: Drive, need: Need) -> List<Text> {
   [drive.site, drive.name, "{drive.kind.capacity_gb}", drive.kind.interface, status]
 }
 
-fn match_cells(coming: OnOrder, drive: Drive, need: Need) -> List<Text> {
-  delivery = coming.delivery_for(drive) else return ["-", "-", "-"]
-  [delivery.order, delivery.site, arrival(delivery, coming.latest_date, days_late(delivery, need))]
+fn match_cells(on_order: OnOrder, drive: Drive, need: Need) -> List<Text> {
+  delivery = on_order.delivery_for(drive) else return ["-", "-", "-"]
+  [
+    delivery.order,
+    delivery.site,
+    arrival(delivery, on_order.latest_date, days_late(delivery, need)),
+  ]
 }
 
 fn delivery_cells(delivery: Delivery, matched: Int, latest_date: time.Date?) -> List<Text> {

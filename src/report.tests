@@ -1,7 +1,9 @@
 import ./samples { big_sata, day, delivery_to, drive_at, due_in, failed_on, pool_after }
 
+fn text_without_options(pool: Pool) -> Text { text(pool, none, none, none, none) }
+
 test "a report with nothing to do says so" {
-  expect text(pool_after(["S1"], [])) == """
+  expect text_without_options(pool_after(["S1"], [])) == """
     Reservations: none
 
     Shortfalls (uncovered drives): none
@@ -13,7 +15,7 @@ test "a report with nothing to do says so" {
     """
 }
 
-test "drives are listed most urgent first, and orders by site and kind" {
+test "drives are listed most urgent first, and what's to order by site and kind" {
   spares = pool_after(
     ["S1", "S2"],
     [
@@ -24,7 +26,7 @@ test "drives are listed most urgent first, and orders by site and kind" {
       (drive_at("ams", "e", big_sata), failed_on(4)),
     ],
   )
-  expect text(spares) == """
+  expect text_without_options(spares) == """
     Reservations:
     SITE  DRIVE  GB    INTERFACE  STATUS                           SPARE  FROM
     lon   d      4000  sata       failed on 2027-01-03             S2     ams
@@ -48,7 +50,7 @@ test "drives are listed most urgent first, and orders by site and kind" {
 
 test "a name can't add a line to the report, or control the terminal" {
   spares = pool_after([], [(drive_at("ams", "a\nb\u{1b}[2J"), due_in(1))])
-  expect text(spares).contains("a\u{fffd}b\u{fffd}[2J")
+  expect text_without_options(spares).contains("a\u{fffd}b\u{fffd}[2J")
 }
 
 fn arrival_for(on: Int, need: Need) -> Text {
