@@ -122,8 +122,7 @@ fn what_to_order(pool: Pool, on_order: OnOrder, for_shelves: Map<Item, Int>) -> 
     row.count == count_for(row.item, unmatched) + (for_shelves.get(row.item) else 0)
   }
 
-  // In all, no more and no fewer spares are bought than the drives and the shelves need.
-  claim result.sum(row => row.count) == unmatched.size + for_shelves.values().sum()
+  // Of each kind, no more and no fewer spares are bought than the drives and the shelves need.
   claim every kind: Kind {
     to_order_of(kind, result) == drives_of(kind, unmatched) + total_of(kind, for_shelves)
   }
@@ -143,9 +142,6 @@ fn what_to_order(pool: Pool, on_order: OnOrder, for_shelves: Map<Item, Int>) -> 
         == drives_of(kind, unmatched) + total_of(kind, for_shelves)
     }
 
-    invariant counts.values().sum() + _rest.entry_list().sum(entry => entry.value)
-      == unmatched.size + for_shelves.values().sum()
-
     counts.get_or_insert(item, 0) += count
   }
 
@@ -158,7 +154,6 @@ fn sorted_rows(counts: Map<Item, Int>) -> List<ToOrder> {
   }
 
   claim every row in result { counts.get(row.item) == row.count }
-  claim result.sum(row => row.count) == counts.values().sum()
   claim every kind: Kind { to_order_of(kind, result) == total_of(kind, counts) }
 
   counts.entry_list()
@@ -173,7 +168,6 @@ spec fn count_for(item: Item, drives: [Drive]) -> Int {
 fn count_by_item(drives: [Drive]) -> Map<Item, Int> {
   claim every item: Item { (result.get(item) else 0) == count_for(item, drives) }
   claim every _, count in result { count > 0 }
-  claim result.values().sum() == drives.size
   claim every kind: Kind { total_of(kind, result) == drives_of(kind, drives) }
 
   var counts = Map<Item, Int>()

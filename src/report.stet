@@ -5,7 +5,7 @@ import unicode
 import ./drives { Delivery, Drive, Item, Minimums, Need }
 import ./lapse { Lapsed }
 import ./on_order { OnOrder, days_late, is_overdue }
-import ./plan { ToOrder, Plan }
+import ./plan { Plan, ToOrder }
 import ./pool { Pool }
 import ./shelves { Shelf }
 
