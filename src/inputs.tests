@@ -1,3 +1,4 @@
+import io
 import system { FakeDisk }
 import ./samples {
   day, delivery_to, given, log_header, minimum_header, orders_header, sas, sata, spare_at,

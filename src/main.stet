@@ -5,7 +5,8 @@ import cli
 import io
 import settings
 import system
-import ./inputs { BadInput }
+import ./csv_file { BadInput }
+import ./inputs
 import ./lapse
 import ./pool { Pool }
 import ./report

@@ -4,7 +4,7 @@
 // one that's copied and cut back is still the same file.
 import io
 import xxh
-import ./inputs { BadInput }
+import ./csv_file { BadInput }
 
 const end_bytes = 4096
 
@@ -22,7 +22,7 @@ pub fn Mark.new(path: Path, at_start: io.Stat?) -> Mark {
     stat = at_start else return :unreadable(replaced(path))
     :file(stat, hash_ends(file, stat) else return :unreadable(replaced(path)))
   } catch e {
-    :unreadable(inputs.unreadable(e))
+    :unreadable(csv_file.unreadable(e))
   }
 }
 
@@ -33,7 +33,7 @@ pub fn Mark.check(self, path: Path, file: io.File) {
     :stream(stat) => file.stat().is_same_file(stat)
     :unreadable(problem) => fail problem
   } catch io.Error(e) {
-    fail inputs.unreadable(e)
+    fail csv_file.unreadable(e)
   }
 
   if not is_same { fail replaced(path) }
@@ -54,5 +54,5 @@ fn hash_ends(file: io.File, at_start: io.Stat) -> u64? {
 }
 
 fn replaced(path: Path) -> BadInput {
-  BadInput { message: "{path.display()}: the log was replaced or cut short during the run" }
+  csv_file.bad_file(path, "the log was replaced or cut short during the run")
 }

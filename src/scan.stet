@@ -3,9 +3,10 @@ import io
 import tasks
 import time
 import server/mailbox
+import ./csv_file { BadInput, bad_line }
 import ./drives { Event, Spare }
 import ./fleet { Fleet }
-import ./inputs { BadInput }
+import ./inputs
 import ./marks { Mark }
 import ./owner { Inbox }
 
@@ -75,10 +76,10 @@ fn read_site(given: SiteLogs, edit events: List<Event>) -> SiteFindings {
     inputs.each_reading(path, log_marks[at], (line, reading) => {
       if must_follow.take() is some(ended) and reading.date <= ended {
         reason = "this log doesn't begin after the earlier logs of site {site}"
-        fail inputs.bad_line(path, line, "{reason}. Give each log as SITE=PATH, oldest first")
+        fail bad_line(path, line, "{reason}. Give each log as SITE=PATH, oldest first")
       }
 
-      event = fleet.observe(reading) catch e { fail inputs.bad_line(path, line, e.message) }
+      event = fleet.observe(reading) catch e { fail bad_line(path, line, e.message) }
       if event is some(found) { events.push(found) }
     }) catch BadInput(problem) {
       return SiteFindings { site, problem, latest_date: fleet.last_date }
