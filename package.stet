@@ -6,4 +6,4 @@ limits src/main.stet
   may read anything
   // With no opt-out, data can't name a file. So the command line chooses every one that's opened.
   nobody may use other opt-outs
-  only src/csv_file, src/marks, src/scan may use files
+  only src/csv_file, src/log_file may use files

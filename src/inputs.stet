@@ -1,10 +1,9 @@
-// Reads the drive logs and the lists that are kept by hand, which are all CSV with a header.
+// What the rows mean in each sort of file: the lists that are kept by hand, and the drive logs.
 import csv
 import time
-import ./csv_file { BadInput, Row, bad_line, each_record }
+import ./csv_file { Row, bad_line, each_record }
 import ./drives { Delivery, Gigabytes, Item, Kind, Minimums, Quantity, Spare }
 import ./fleet { GivenKind, Health, Reading }
-import ./marks { Mark }
 import ./trend { Count }
 
 type Name = Text where not it.is_empty(), "can't be blank"
@@ -28,7 +27,7 @@ data MinimumRow { site: Name, capacity_gb: Gigabytes, interface: Name, count: Qu
 MinimumRow is csv.Csv
 
 // A drive that has failed or gone may have no counts to report, and no capacity or interface.
-data LogRow {
+pub type LogRow {
   date: time.Date,
   drive: Name,
   capacity_gb: Int?,
@@ -38,7 +37,7 @@ data LogRow {
   status: Status,
 }
 
-LogRow is csv.Csv
+pub LogRow is csv.Csv
 
 pub fn read_spares(path: Path) -> List<Spare> {
   claim if succeeds { result.all_distinct(spare => spare.serial) }
@@ -88,20 +87,8 @@ pub fn read_minimums(path: Path) -> Minimums {
   minimums
 }
 
-// Calls `handle` with each line's number and reading, as the log is read.
-pub fn each_reading<E>(path: Path, mark: Mark, handle: fn(Int, Reading) fails E | BadInput) {
-  file = csv_file.open(path)
-  mark.check(path, file)
-  columns = csv_file.each_row(path, file, row => handle(row.line(), reading_in(row)))
-
-  // A log that was cut back while it was read may have grown again, so that no read came up short.
-  mark.check(path, file)
-  csv_file.check_columns<LogRow>(path, columns)
-}
-
-fn reading_in(row: Row) -> Reading {
-  // A log may be half written. Part of a count passes for a whole one, but part of a status
-  // doesn't.
+pub fn reading_in(row: Row) -> Reading {
+  // Part of a count passes for a whole one in a log that's half written. Part of a status doesn't.
   if not row.has_line_ending and row.last_column() != "status" {
     fail row.refusal("the last line has no line ending, so it may be cut short")
   }

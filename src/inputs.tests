@@ -1,5 +1,7 @@
 import io
 import system { FakeDisk }
+import ./csv_file { BadInput }
+import ./log_file { LogFile }
 import ./samples {
   day, delivery_to, given, log_header, minimum_header, orders_header, sas, sata, spare_at,
   spares_header,
@@ -15,8 +17,10 @@ fn spares_in(text: Str) -> List<Spare> {
 fn readings_in(text: Str) -> List<Reading> {
   io.save("ams.csv", text)
   var readings = List<Reading>()
-  mark = Mark.new("ams.csv", io.stat("ams.csv"))
-  each_reading("ams.csv", mark, (_, reading) => readings.push(reading))
+  var log = LogFile.new("ams", "ams.csv", is_named: false)
+  log.look_up()
+  log.note_ends()
+  log.each_reading((_, reading) => readings.push(reading))
   readings
 }
 

@@ -8,9 +8,10 @@ import system
 import ./csv_file { BadInput }
 import ./inputs
 import ./lapse
+import ./log_file { LogFile }
 import ./pool { Pool }
 import ./report
-import ./scan { SiteLog, SiteLogs }
+import ./scan
 
 // Reserves spare drives against the failures that the sites' health logs predict.
 data Options {
@@ -37,8 +38,6 @@ Options is cli.Cli {
   lapse as "--lapse DAYS"
 }
 
-data LogArgument { site: Text, path: Path, is_named: Bool }
-
 // Splits SITE=PATH. Returns none for a plain path, which has no = before its first /.
 fn split_named(argument: Str) -> (Str, Str)? {
   (site, path) = argument.cut('=')
@@ -54,16 +53,16 @@ fn site_of(path: Str) -> Str? {
   site
 }
 
-fn log_of(argument: cli.File) -> LogArgument {
+fn log_of(argument: cli.File) -> LogFile {
   if split_named(argument.text()) is some((site, path_text)) {
     if site.is_empty() { fail wrong_log(argument, "has no SITE before its =") }
     path = Path.read(path_text) else fail wrong_log(argument, "has no PATH after its =")
-    return LogArgument { site, path, is_named: true }
+    return LogFile.new(site, path, is_named: true)
   }
 
   site = site_of(argument.text())
     else fail wrong_log(argument, "isn't called SITE.csv, so give it as SITE=PATH")
-  LogArgument { site, path: argument.path(), is_named: false }
+  LogFile.new(site, argument.path(), is_named: false)
 }
 
 fn wrong_log(argument: cli.File, reason: Str) -> cli.Error {
@@ -71,25 +70,7 @@ fn wrong_log(argument: cli.File, reason: Str) -> cli.Error {
 }
 
 // Part of an argument can only become a Path in `settings.load`, which sees no text but the user's.
-fn given_logs() -> List<LogArgument> { settings.load(() => cli.given<Options>().logs.map(log_of)) }
-
-// Refuses a file that's given twice, by whatever path, since its lines would count twice.
-fn group_by_site(arguments: [LogArgument]) -> List<SiteLogs> {
-  var sites = Map<Text, SiteLogs>(), paths_by_file = Map<(Int, Int), Path>()
-  for LogArgument { site, path, is_named } in arguments {
-    log = SiteLog.new(path, is_named)
-    if log.at_start is some(stat)
-        and paths_by_file.put((stat.device, stat.inode), path) is some(earlier) {
-      fail BadInput {
-        message: "{path.display()}: this log was already given, as {earlier.display()}",
-      }
-    }
-
-    sites.get_or_insert(site, SiteLogs { site, logs: [] }).logs.push(log)
-  }
-
-  sites.values()
-}
+fn given_logs() -> List<LogFile> { settings.load(() => cli.given<Options>().logs.map(log_of)) }
 
 fn complain(problem: BadInput) -> u8 {
   io.report(1, "spare-pool: {system.unquoted_line(problem.message)}")
@@ -102,10 +83,12 @@ fn main() -> u8 {
   }
 
   options = cli.read<Options>("spare-pool", reject_repeats: true) catch e { return cli.report(e) }
-  arguments = given_logs() catch e { return cli.report(e) }
+  var logs = given_logs() catch e { return cli.report(e) }
 
-  // The logs are found before anything is read, since they may be rotated meanwhile.
-  sites = group_by_site(arguments) catch e { return complain(e) }
+  // The logs are looked up before anything is read, since they may be rotated meanwhile.
+  for edit log in logs { log.look_up() }
+  log_file.refuse_repeats(logs) catch e { return complain(e) }
+
   var spares = Pool.new(inputs.read_spares(options.spares.path()) catch e { return complain(e) })
   deliveries = options.orders.map(file => inputs.read_deliveries(file.path())) catch e {
     return complain(e)
@@ -115,7 +98,7 @@ fn main() -> u8 {
     return complain(e)
   }
 
-  scanned = scan.scan_sites(sites, event => spares.apply(event))
+  scanned = scan.scan_sites(logs, event => spares.apply(event))
 
   // A report without one site's drives would promise their spares to others.
   if not scanned.problems.is_empty() {

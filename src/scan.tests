@@ -54,18 +54,20 @@ with Watched = WatchedPool.new(stock), Fs, Disk, FileInfo, FileControl = FakeDis
 
 // Scans with these faults and with the tasks in different orders, and expects the pool to be sound
 // at every step. Returns the scan's problems.
-fn watched_scan(sites: [SiteLogs], faults: [sim.FaultKind]) -> List<BadInput> {
+fn watched_scan(given: [LogFile], faults: [sim.FaultKind]) -> List<BadInput> {
   always(
     () => Watched.is_sound(),
-    () => simulate(only: faults, () => scan_sites(sites, event => Watched.apply(event))),
+    () => simulate(only: faults, () => scan_sites(given, event => Watched.apply(event))),
   ).problems
 }
 
-fn named(site: Str, paths: [Path]) -> SiteLogs {
-  SiteLogs { site, logs: paths.map(path => SiteLog.new(path, is_named: true)) }
+fn named(site: Str, paths: [Path]) -> List<LogFile> {
+  var found = paths.map(path => LogFile.new(site, path, is_named: true))
+  for edit log in found { log.look_up() }
+  found
 }
 
-fn site_with(site: Str, lines: Str) -> SiteLogs {
+fn site_with(site: Str, lines: Str) -> List<LogFile> {
   path: Path = "./{site}.csv"
   io.save(path, log_header + lines)
   named(site, [path])
@@ -73,46 +75,36 @@ fn site_with(site: Str, lines: Str) -> SiteLogs {
 
 // Drives a and b get the two SATA spares, and d waits. Then c fails and takes b's, and a's
 // prediction is withdrawn, so its spare goes to d.
-fn three_sites() -> List<SiteLogs> {
-  [
-    site_with(
-      "ams",
-      """
-        2027-01-01,a,4000,sata,0,0,ok
-        2027-01-02,a,4000,sata,20,0,ok
-        2027-01-09,a,4000,sata,20,0,ok
-        """,
-    ),
-    site_with(
-      "fra",
-      """
-        2027-01-01,b,4000,sata,0,0,ok
-        2027-01-01,d,4000,sata,0,0,ok
-        2027-01-03,b,4000,sata,0,5,ok
-        2027-01-04,d,4000,sata,10,0,ok
-        """,
-    ),
-    site_with(
-      "lon",
-      """
-        2027-01-05,c,4000,sata,,,failed
-        2027-01-05,e,4000,sas,,,failed
-        """,
-    ),
-  ]
+fn three_sites() -> List<LogFile> {
+  ams = """
+    2027-01-01,a,4000,sata,0,0,ok
+    2027-01-02,a,4000,sata,20,0,ok
+    2027-01-09,a,4000,sata,20,0,ok
+    """
+  fra = """
+    2027-01-01,b,4000,sata,0,0,ok
+    2027-01-01,d,4000,sata,0,0,ok
+    2027-01-03,b,4000,sata,0,5,ok
+    2027-01-04,d,4000,sata,10,0,ok
+    """
+  lon = """
+    2027-01-05,c,4000,sata,,,failed
+    2027-01-05,e,4000,sas,,,failed
+    """
+  site_with("ams", ams) + site_with("fra", fra) + site_with("lon", lon)
 }
 
 const final_holders: List<Text> = ["b=none", "c=S2", "d=S1", "e=S3"]
 
 test "the pool is sound at every step, and ends the same in every order of the tasks" {
-  sites = three_sites()
-  problems = watched_scan(sites, faults: [])
+  given = three_sites()
+  problems = watched_scan(given, faults: [])
   expect problems.is_empty() and Watched.holders() == final_holders
 }
 
 test "when a disk fails, the pool stays sound, and the scan is right or says that it isn't" {
-  sites = three_sites()
-  problems = watched_scan(sites, faults: sim.FaultKind.all)
+  given = three_sites()
+  problems = watched_scan(given, faults: sim.FaultKind.all)
   expect not problems.is_empty() or Watched.holders() == final_holders
 }
 
@@ -122,19 +114,17 @@ test "a removal in a site's second log releases a failed drive's spare to anothe
     "./ams-2.csv",
     log_header + "2027-01-03,a,4000,sas,,,removed\n2027-01-03,a,4000,sata,,,failed\n",
   )
-  sites = [
-    named("ams", ["./ams-1.csv", "./ams-2.csv"]),
-    site_with("fra", "2027-01-02,b,4000,sas,,,failed\n"),
-  ]
-  problems = watched_scan(sites, faults: [])
+  given = named("ams", ["./ams-1.csv", "./ams-2.csv"])
+    + site_with("fra", "2027-01-02,b,4000,sas,,,failed\n")
+  problems = watched_scan(given, faults: [])
   expect problems.is_empty() and Watched.holders() == ["a=S1", "b=S3"]
 }
 
 type Lines = List<Line> where it.size <= 24
 
 // Writes the logs to the disk. The sites aren't listed in the order in which they take turns.
-fn save_logs(written: Logs) -> List<SiteLogs> {
-  [Site.lon, :ams, :fra].map(site => {
+fn save_logs(written: Logs) -> List<LogFile> {
+  [Site.lon, :ams, :fra].flat_map(site => {
     var paths = List<Path>()
     for at, text in written.files_of(site) {
       path: Path = "./{site.name}-{at}.csv"
@@ -151,9 +141,9 @@ test "for any logs, the pool is sound at every step, and gets their events once 
   lines: Lines,
 ) {
   written = Logs.new(lines)
-  sites = save_logs(written)
+  given = save_logs(written)
   Watched.restock(model.spares_of(items))
-  problems = watched_scan(sites, faults: [])
+  problems = watched_scan(given, faults: [])
   expect problems.is_empty() and Watched.events() == written.events()
 }
 
@@ -162,9 +152,9 @@ test "for any logs, a failing disk only cuts short the sites that are reported" 
   lines: Lines,
 ) {
   written = Logs.new(lines)
-  sites = save_logs(written)
+  given = save_logs(written)
   Watched.restock(model.spares_of(items))
-  problems = watched_scan(sites, faults: sim.FaultKind.all)
+  problems = watched_scan(given, faults: sim.FaultKind.all)
 
   applied = Watched.events()
   for site in Site.all {
@@ -178,12 +168,10 @@ test "for any logs, a failing disk only cuts short the sites that are reported" 
 }
 
 test "each site's first problem is reported, and holds up no other site" {
-  sites = [
-    site_with("ams", "2027-01-02,a,4000,sata,,,failed\n2027-01-01,b,4000,sata,,,failed\nx"),
-    named("fra", ["fra.csv"]),
-    site_with("lon", "2027-01-05,e,4000,sas,,,failed"),
-  ]
-  problems = watched_scan(sites, faults: [])
+  given = site_with("ams", "2027-01-02,a,4000,sata,,,failed\n2027-01-01,b,4000,sata,,,failed\nx")
+    + named("fra", ["fra.csv"])
+    + site_with("lon", "2027-01-05,e,4000,sas,,,failed")
+  problems = watched_scan(given, faults: [])
   expect problems.map(problem => problem.message) == [
     "./ams.csv:3: the date is earlier than the one before it",
     "fra.csv: no such file or folder",
@@ -196,9 +184,9 @@ test "the latest date is that of any site's line, even one that gives no event" 
   healthy = site_with("fra", "2027-01-02,a,4000,sata,0,0,ok\n2027-01-09,a,4000,sata,0,0,ok\n")
   failing = site_with("lon", "2027-01-05,a,4000,sata,,,failed\n")
   ends_empty = named("fra", ["./fra.csv", "./ams.csv"])
-  expect scan_sites([empty, healthy, failing], _ => none).latest_date() == day(9)
-  expect scan_sites([failing, ends_empty], _ => none).latest_date() == day(9)
-  expect scan_sites([empty], _ => none).latest_date() is none
+  expect scan_sites(empty + healthy + failing, _ => none).latest_date() == day(9)
+  expect scan_sites(failing + ends_empty, _ => none).latest_date() == day(9)
+  expect scan_sites(empty, _ => none).latest_date() is none
 }
 
 test "each site has the latest date of its own logs, unless they have no lines" {
@@ -206,6 +194,6 @@ test "each site has the latest date of its own logs, unless they have no lines" 
   _ = site_with("fra", "2027-01-02,a,4000,sata,,,failed\n2027-01-09,b,4000,sata,,,removed\n")
   ends_empty = named("fra", ["./fra.csv", "./ams.csv"])
   behind = site_with("lon", "2027-01-05,a,4000,sata,0,0,ok\n")
-  expect scan_sites([empty, ends_empty, behind], _ => none).latest_dates
+  expect scan_sites(empty + ends_empty + behind, _ => none).latest_dates
     == Map.of_pairs([("fra", day(9)), ("lon", day(5))])
 }
