@@ -94,38 +94,53 @@ pub fn reading_in(row: Row) -> Reading {
   }
 
   cells = row.decode<LogRow>()
-  kind = cells.kind() catch e { fail row.refusal(e.message) }
-  health = cells.health() else fail row.refusal("a drive that's ok needs both counts")
-  Reading { date: cells.date, drive: cells.drive, kind, health }
+  cells.reading() catch e { fail row.refusal(e.message) }
 }
+
+// The CSV reader can't find these mistakes, since a LogRow's cells are optional. The first three
+// copy its words for the same mistakes in the other files.
+table BadReading | message: Str {
+  no_capacity    | "capacity_gb: is empty, but must be a whole number"
+  low_capacity   | "capacity_gb: must be at least 1"
+  no_interface   | "interface: can't be blank"
+  no_count       | "a drive that's ok needs both counts"
+}
+
+fn LogRow.reading(self) -> Reading {
+  (kind, health) = match @status {
+    :ok => (@whole_kind(), @counts())
+    :failed => (@partial_kind(), Health.failed)
+    :removed => (@partial_kind(), Health.removed)
+  }
+
+  Reading { date: @date, drive: @drive, kind, health }
+}
+
+fn LogRow.whole_kind(self) -> GivenKind {
+  GivenKind {
+    capacity_gb: gigabytes_of(@capacity_gb else fail BadReading.no_capacity),
+    interface: interface_of(@interface else fail BadReading.no_interface),
+  }
+}
+
+// A dead drive often reports a capacity of 0, which counts as left out.
+fn LogRow.partial_kind(self) -> GivenKind {
+  GivenKind {
+    capacity_gb: if @capacity_gb == 0 { none } else { @capacity_gb.map(gigabytes_of) },
+    interface: @interface.map(interface_of),
+  }
+}
+
+fn LogRow.counts(self) -> Health {
+  (some(errors), some(reallocated)) = (@errors, @reallocated) else fail BadReading.no_count
+  :working(errors, reallocated)
+}
+
+fn gigabytes_of(cell: Int) -> Gigabytes { Gigabytes.of(cell) else fail BadReading.low_capacity }
 
 fn kind_of(capacity_gb: Gigabytes, interface: Str) -> Kind {
-  Kind { capacity_gb, interface: interface.lower_ascii() }
+  Kind { capacity_gb, interface: interface_of(interface) }
 }
 
-table BadKind  | message: Str {
-  no_capacity  | "capacity_gb: is empty, but must be a whole number"
-  low_capacity | "capacity_gb: must be at least 1"
-  no_interface | "interface: can't be blank"
-}
-
-// A capacity of 0 counts as left out, and only a line that isn't `ok` may leave anything out.
-fn LogRow.kind(self) -> GivenKind {
-  if @status is :ok and @capacity_gb is none { fail BadKind.no_capacity }
-  capacity_gb: Gigabytes? = match @capacity_gb {
-    none => none
-    some(0) if @status is not :ok => none
-    some(given) => Gigabytes.of(given) else fail BadKind.low_capacity
-  }
-
-  if @status is :ok and @interface is none { fail BadKind.no_interface }
-  GivenKind { capacity_gb, interface: @interface?.lower_ascii() }
-}
-
-fn LogRow.health(self) -> Health? {
-  match @status {
-    :ok => :working(try @errors, try @reallocated)
-    :failed => :failed
-    :removed => :removed
-  }
-}
+// An interface's case doesn't matter, in any file.
+fn interface_of(cell: Str) -> Text { cell.lower_ascii() }

@@ -105,6 +105,12 @@ test complaint_about {
   :log, `2027-01-01,"a,4000`             => "ams.csv:3: a quote isn't closed"
 }
 
+test "a log's missing or low capacity, or missing interface, gets the same words as a spare's" {
+  kind = each(",sata", "0,sata", "4000,")
+  expect complaint_about(:log, "2027-01-01,a,{kind},3,1,ok").replace("ams.csv", "spares.csv")
+    == complaint_about(:spares, "ams,S2,{kind}")
+}
+
 test "an unknown status is refused, with the choices" {
   expect complaint_about(:log, "2027-01-01,a,4000,sata,3,1,dead")
     == "ams.csv:3: status: must be one of the allowed values (ok, failed, removed)"
