@@ -16,9 +16,10 @@ fn GivenKind.whole(self) -> Kind? {
   Kind { capacity_gb: try @capacity_gb, interface: try @interface }
 }
 
-fn GivenKind.fits(self, kind: Kind) -> Bool {
-  (@capacity_gb is none or @capacity_gb == kind.capacity_gb)
-    and (@interface is none or @interface == kind.interface)
+fn GivenKind.check_against(self, known: Kind) {
+  fits = (@capacity_gb is none or @capacity_gb == known.capacity_gb)
+    and (@interface is none or @interface == known.interface)
+  if not fits { fail Contradiction.kind_changed }
 }
 
 // A reading that doesn't fit with the earlier ones.
@@ -107,36 +108,64 @@ pub fn Fleet.observe(edit self, reading: Reading) -> Event? {
     other == reading.drive or identical(@drives.get(other), (old @drives).get(other))
   }
 
-  Reading { date, drive: name, kind: given, health } = reading
-  if @last_date is some(last) and date < last { fail Contradiction.out_of_order }
-  @last_date = date
-  if health is :removed and not @drives.has(name) { return none }
+  if @last_date is some(last) and reading.date < last { fail Contradiction.out_of_order }
+  @last_date = reading.date
 
-  edit history = @drives.get_or_insert_by(name, () => History {
-    kind: given.whole() else fail Contradiction.kind_unknown,
+  match reading.health {
+    :working(errors, reallocated) => @note_counts(reading, errors, reallocated)
+    :failed => @note_failure(reading)
+    :removed => @note_removal(reading)
+  }
+}
+
+fn Fleet.note_counts(edit self, reading: Reading, errors: Count, reallocated: Count) -> Event? {
+  edit history = @history_for(reading)
+  was = history.stage
+
+  // A failed drive stays failed until it's removed, whatever its counts say.
+  if was is :failed { return none }
+
+  need = history.predict(reading.date, errors, reallocated)
+  if need is none and was is :healthy { return none }
+  event_for(@site, reading, history.kind, need)
+}
+
+fn Fleet.note_failure(edit self, reading: Reading) -> Event? {
+  edit history = @history_for(reading)
+  if history.stage is :failed { return none }
+
+  history.stage = :failed
+  event_for(@site, reading, history.kind, :failed(reading.date))
+}
+
+// The removal of a drive that isn't known counts only for its date.
+fn Fleet.note_removal(edit self, reading: Reading) -> Event? {
+  history = try @drives.get(reading.drive)
+  reading.kind.check_against(history.kind)
+
+  had_need = history.stage is not :healthy
+  event = if had_need { some(event_for(@site, reading, history.kind, none)) } else { none }
+  @drives.swap_remove(reading.drive)
+  event
+}
+
+// Returns the history of the reading's drive, whose kind is settled by its first line.
+fn Fleet.history_for(edit self, reading: Reading) -> edit History fails Contradiction {
+  if edit @drives.get(reading.drive) is some(known) {
+    reading.kind.check_against(known.kind)
+    return known
+  }
+
+  kind = reading.kind.whole() else fail Contradiction.kind_unknown
+  @drives.get_or_insert(reading.drive, History {
+    kind,
     errors: Trend.new(),
     reallocated: Trend.new(),
   })
+}
 
-  kind = history.kind
-  if not given.fits(kind) { fail Contradiction.kind_changed }
-  had_need = history.stage is not :healthy
-
-  need: Need? = match health {
-    :removed => {
-      @drives.swap_remove(name)
-      none
-    }
-    _ if history.stage is :failed => return none
-    :failed => {
-      history.stage = :failed
-      :failed(date)
-    }
-    :working(errors, reallocated) => history.predict(date, errors, reallocated)
-  }
-
-  if need is none and not had_need { return none }
-  Event { date, drive: Drive { site: @site, name, kind }, need }
+fn event_for(site: Str, reading: Reading, kind: Kind, need: Need?) -> Event {
+  Event { date: reading.date, drive: Drive { site, name: reading.drive, kind }, need }
 }
 
 // Whichever count will reach its limit first sets the horizon.
