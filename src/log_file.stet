@@ -65,6 +65,8 @@ pub fn LogFile.each_reading<E>(self, handle: fn(Int, Reading) fails E | BadInput
 
   // A log that was cut back while it was read may have grown again, so that no read came up short.
   @check_unchanged(file)
+
+  // This comes last, so that a log that was emptied isn't blamed for its missing header.
   csv_file.check_columns<LogRow>(@path, columns)
 }
 
