@@ -61,7 +61,7 @@ A log has one site's readings, in order of date.
 
 The two counts are running totals, which only an `ok` line needs. The status is `ok`, `failed` or
 `removed`. A failed drive needs a spare until it's logged as `removed`, whatever its other lines
-say, and a drive's kind can't change until then either.
+say. A line that changes any drive's kind before its removal is refused.
 
 A `failed` or `removed` line may leave the capacity blank or 0, or the interface blank. It then has
 the one from the drive's earlier lines, since any removal. With no such line, a failure is refused,
